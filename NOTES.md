@@ -1,0 +1,16 @@
+# Notes
+
+## Open questions
+- **What is the required factor?** The spec gives no number. It's 5, the usual rule of thumb, and a request can ask for another.
+- **How hard does an amplifier swing?** A drive level can't be worked out from transconductance and pin capacitances alone, so an amplifier's datasheet also has to give its peak-to-peak swing. There's no default, since a guess could pass a pair that overdrives its crystal.
+- **Which circuit is it?** The spec doesn't say. It's taken to be a Pierce oscillator with no series resistor, whose board pads each pin to twice the crystal's load capacitance. So a pin's capacitance changes the margin only when it's more than that. Below that, it changes the capacitor to fit.
+- **Are whole microwatts fine enough?** Some watch crystals allow only 0.5 µW. The spec stores whole microwatts, so the lowest maximum that can be entered is 1 µW, and a pass against that doesn't show that such a crystal is safe.
+- **Who may revise a datasheet?** The spec has no accounts, so anyone who can reach the service may.
+
+## Rules that must always hold
+1. A pair never passes if its margin is under the required factor anywhere in the sweep.
+2. A pair never passes if its drive level is over the crystal's maximum anywhere in the sweep.
+3. Every sweep frequency lies inside the crystal's declared band, and the frequencies strictly increase.
+4. Once a revision to either datasheet commits, I'm never again served an answer from the older one.
+5. A revision that I was told is saved is never lost, and its number never stands for other values.
+6. A pair whose datasheets haven't changed isn't swept again while its result is kept.
