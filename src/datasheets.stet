@@ -1,0 +1,41 @@
+// What engineers enter about a part. Every value is a whole number of the unit in its name. The
+// ranges are far wider than any real part needs, and keep the results within an Int.
+import json { Json }
+
+// A part number goes into paths and file names as it is, so it has only characters that are safe
+// in both.
+pub type PartNumber = Text where is_part_number(it)
+
+fn is_part_number(text: Str) -> Bool {
+  1 <= text.size <= 64
+    and is_letter_or_digit(text[0])
+    and text.bytes.all(byte => is_letter_or_digit(byte) or byte is '-' | '_' | '.')
+}
+
+fn is_letter_or_digit(byte: u8) -> Bool { byte.is_letter() or byte.is_digit() }
+
+pub type Hertz = Int where 1_000 <= it <= 1_000_000_000
+pub type Milliohms = Int where 1 <= it <= 1_000_000_000
+pub type Femtofarads = Int where 1 <= it <= 1_000_000
+pub type Microwatts = Int where 1 <= it <= 1_000_000
+
+// Both edges are inside the band.
+pub data Band { low_hz: Hertz, high_hz: Hertz } where low_hz <= high_hz
+
+pub data Crystal is Json {
+  band: Band,
+  motional_resistance_mohm: Milliohms,
+  shunt_capacitance_ff: Femtofarads,
+  load_capacitance_ff: Femtofarads,
+  max_drive_uw: Microwatts,
+}
+
+// A part's current values, and how many sets of values it has had.
+pub data Datasheet<T> { revision: Int, values: T } where revision >= 1
+
+// Returns the datasheet that follows `current` when an engineer enters `values`. Entering the same
+// values again isn't a revision, so a client can safely repeat a request.
+pub fn revised<T: Copy + Equal>(current: Datasheet<T>?, take values: T) -> Datasheet<T> {
+  was = current else return Datasheet { revision: 1, values }
+  if was.values == values { was } else { Datasheet { revision: was.revision + 1, values } }
+}

@@ -1,0 +1,62 @@
+// These tests run the real server on a simulated network, disk and clock.
+import json
+import tasks
+import server/scenarios { Reply, anonymous, power_loss, start }
+import ./datasheets { Crystal }
+import ./samples
+
+with scenarios
+
+fn with_server(scenario: fn()) { scenarios.run(main, scenario) }
+
+fn put_crystal(part: Str, values: Crystal) -> Reply {
+  anonymous().put("/crystals/{part}", json.encode(values))
+}
+
+test "new values are a new revision, and the same values aren't" {
+  with_server(() => {
+    first = put_crystal("X1", samples.crystal())
+    expect first.status() == 201 and first.int_at("revision") == 1
+    expect first.json_at("values") == json.encode(samples.crystal())
+
+    again = put_crystal("X1", samples.crystal())
+    expect again.status() == 200 and again.int_at("revision") == 1
+
+    expect put_crystal("X1", samples.crystal_with_resistance(50)).int_at("revision") == 2
+    power_loss()
+    start([])
+    expect put_crystal("X1", samples.crystal()).int_at("revision") == 3
+  })
+}
+
+test "revisions that arrive together each get a number of their own" {
+  with_server(() => {
+    revisions = simulate(only: [], () => tasks.map_index(3, i => {
+      put_crystal("X1", samples.crystal_with_resistance(50 + i)).int_at("revision")
+    }))
+
+    expect revisions.sorted() == [1, 2, 3]
+  })
+}
+
+test "a crystal with a bad value or part number is refused" {
+  with_server(() => {
+    good = json.encode(samples.crystal())
+    for bad in [
+      good.replace("40000", "0"),
+      good.replace("40000", "40000.5"),
+      good.replace("8000", "-8000"),
+      good.replace("15998400", "16001601"),
+      good.replace("16001600", "1000000001"),
+      good.replace(`,"max_drive_uw":100`, ""),
+    ] {
+      expect anonymous().put("/crystals/X1", bad).status() == 400
+    }
+
+    for part in ["-X1", "X%201", "X%22", "X".repeat(65)] {
+      expect anonymous().put("/crystals/{part}", good).status() == 404
+    }
+
+    expect put_crystal("ABM8-16.000MHZ_B2", samples.crystal()).status() == 201
+  })
+}

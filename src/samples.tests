@@ -1,0 +1,17 @@
+// Typical parts, for the other tests to start from.
+import ./datasheets { Band, Crystal }
+
+// A 16 MHz crystal, with a band of 100 ppm on each side.
+pub fn crystal() -> Crystal {
+  Crystal {
+    band: Band { low_hz: 15_998_400, high_hz: 16_001_600 },
+    motional_resistance_mohm: 40_000,
+    shunt_capacitance_ff: 2_000,
+    load_capacitance_ff: 8_000,
+    max_drive_uw: 100,
+  }
+}
+
+pub fn crystal_with_resistance(ohms: Int) -> Crystal {
+  Crystal { ..crystal(), motional_resistance_mohm: ohms * 1_000 }
+}
