@@ -18,6 +18,8 @@ pub type Hertz = Int where 1_000 <= it <= 1_000_000_000
 pub type Milliohms = Int where 1 <= it <= 1_000_000_000
 pub type Femtofarads = Int where 1 <= it <= 1_000_000
 pub type Microwatts = Int where 1 <= it <= 1_000_000
+pub type NanoampsPerVolt = Int where 1 <= it <= 1_000_000_000
+pub type Millivolts = Int where 1 <= it <= 20_000
 
 // Both edges are inside the band.
 pub data Band { low_hz: Hertz, high_hz: Hertz } where low_hz <= high_hz
@@ -28,6 +30,13 @@ pub data Crystal is Json {
   shunt_capacitance_ff: Femtofarads,
   load_capacitance_ff: Femtofarads,
   max_drive_uw: Microwatts,
+}
+
+pub data Amplifier is Json {
+  transconductance_na_per_v: NanoampsPerVolt,
+  input_capacitance_ff: Femtofarads,
+  output_capacitance_ff: Femtofarads,
+  swing_mv: Millivolts,  // peak to peak, at whichever pin swings more
 }
 
 // A part's current values, and how many sets of values it has had.

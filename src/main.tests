@@ -2,7 +2,7 @@
 import json
 import tasks
 import server/scenarios { Reply, anonymous, power_loss, start }
-import ./datasheets { Crystal }
+import ./datasheets { Amplifier, Crystal }
 import ./samples
 
 with scenarios
@@ -11,6 +11,10 @@ fn with_server(scenario: fn()) { scenarios.run(main, scenario) }
 
 fn put_crystal(part: Str, values: Crystal) -> Reply {
   anonymous().put("/crystals/{part}", json.encode(values))
+}
+
+fn put_amplifier(part: Str, values: Amplifier) -> Reply {
+  anonymous().put("/amplifiers/{part}", json.encode(values))
 }
 
 test "new values are a new revision, and the same values aren't" {
@@ -58,5 +62,33 @@ test "a crystal with a bad value or part number is refused" {
     }
 
     expect put_crystal("ABM8-16.000MHZ_B2", samples.crystal()).status() == 201
+  })
+}
+
+test "a datasheet reads back as it was last entered" {
+  with_server(() => {
+    _ = put_crystal("X1", samples.crystal())
+    expect put_amplifier("U1", samples.amplifier()).status() == 201
+    expect put_amplifier("U1", samples.amplifier_with_swing(700)).status() == 200
+
+    expect anonymous().get("/crystals/X1").json_at("values") == json.encode(samples.crystal())
+    shown = anonymous().get("/amplifiers/U1")
+    expect shown.text_at("part") == "U1" and shown.int_at("revision") == 2
+    expect shown.json_at("values") == json.encode(samples.amplifier_with_swing(700))
+
+    expect anonymous().get("/crystals/U1").status() == 404
+    expect anonymous().get("/amplifiers/X1").status() == 404
+  })
+}
+
+test "datasheets are listed in pages, by part number" {
+  with_server(() => {
+    for part in ["X3", "X1", "X2"] { _ = put_crystal(part, samples.crystal()) }
+    expect anonymous().get("/amplifiers").int_at("items.size") == 0
+
+    first = anonymous().get("/crystals?limit=2")
+    expect first.int_at("items.size") == 2 and first.text_at("items.1.part") == "X2"
+    second = anonymous().get("/crystals?limit=2&from={first.text_at("next")}")
+    expect second.text_at("items.0.part") == "X3" and second.json_at("next") == "null"
   })
 }

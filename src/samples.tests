@@ -1,5 +1,5 @@
 // Typical parts, for the other tests to start from.
-import ./datasheets { Band, Crystal }
+import ./datasheets { Amplifier, Band, Crystal }
 
 // A 16 MHz crystal, with a band of 100 ppm on each side.
 pub fn crystal() -> Crystal {
@@ -15,3 +15,14 @@ pub fn crystal() -> Crystal {
 pub fn crystal_with_resistance(ohms: Int) -> Crystal {
   Crystal { ..crystal(), motional_resistance_mohm: ohms * 1_000 }
 }
+
+pub fn amplifier() -> Amplifier {
+  Amplifier {
+    transconductance_na_per_v: 5_000_000,
+    input_capacitance_ff: 5_000,
+    output_capacitance_ff: 4_000,
+    swing_mv: 600,
+  }
+}
+
+pub fn amplifier_with_swing(swing_mv: Int) -> Amplifier { Amplifier { ..amplifier(), swing_mv } }

@@ -29,3 +29,13 @@ test "a crystal's values change only with its next revision" {
 }
 
 test "a crystal is never removed" { expect not may_change_crystal(sheet(1, 40), none) }
+
+test "an amplifier follows the same rule" {
+  var before = State {}
+  before.amplifiers.put("U1", Datasheet { revision: 2, values: samples.amplifier() })
+  revision = each(1..=4)
+  var after = copy before
+  after.amplifiers.put("U1", Datasheet { revision, values: samples.amplifier_with_swing(700) })
+  expect rules_allow(before, after) == (revision == 3)
+  expect not rules_allow(before, State {})
+}
