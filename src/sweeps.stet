@@ -1,0 +1,52 @@
+// Sweeps a pair's loop across the crystal's band.
+import json { Json }
+import ./circuit
+import ./datasheets { Amplifier, Band, Crystal, Hertz }
+
+const max_points = 201
+
+// The limit keeps a margin, in hundredths, within an Int. No datasheets can reach it.
+pub type NegativeResistance = Int where 0 <= it <= 100_000_000_000_000
+
+pub data Point { frequency_hz: Hertz, negative_resistance_mohm: NegativeResistance, drive_uw: Int }
+
+// A sweep keeps the crystal that it was made for, so it can't be judged by another's limits.
+pub type Sweep { pub readonly crystal: Crystal, pub readonly points: List<Point> }
+  claim @points.size >= 1
+  // Every frequency lies inside the crystal's band.
+  claim every point in @points {
+    @crystal.band.low_hz <= point.frequency_hz <= @crystal.band.high_hz
+  }
+  // The frequencies strictly increase.
+  claim every i in 1..@points.size { @points[i - 1].frequency_hz < @points[i].frequency_hz }
+
+pub Sweep is Json
+
+pub fn sweep(crystal: Crystal, amplifier: Amplifier) -> Sweep {
+  claim result.crystal == crystal
+
+  // It reaches both edges of the band. A pair is at its worst at the top one.
+  claim result.points[0].frequency_hz == crystal.band.low_hz
+  claim result.points[result.points.size - 1].frequency_hz == crystal.band.high_hz
+
+  points = frequencies(crystal.band).map(frequency_hz => Point {
+    frequency_hz,
+    negative_resistance_mohm: circuit.negative_resistance_mohm(crystal, amplifier, frequency_hz),
+    drive_uw: circuit.drive_uw(crystal, amplifier, frequency_hz),
+  })
+
+  Sweep { crystal, points }
+}
+
+// Spreads the points evenly. A narrow band has fewer, one at each whole hertz, so that none
+// repeats.
+fn frequencies(band: Band) -> List<Hertz> {
+  claim result.size >= 1 and result[0] == band.low_hz and result[result.size - 1] == band.high_hz
+  claim every hz in result { band.low_hz <= hz <= band.high_hz }
+  claim every i in 1..result.size { result[i - 1] < result[i] }
+
+  width = band.high_hz - band.low_hz
+  if width == 0 { return [band.low_hz] }
+  steps = min(width, max_points - 1)
+  List.filled_by(steps + 1, step => band.low_hz + width * step / steps)
+}
