@@ -10,10 +10,12 @@ import server/config
 import server/http
 import server/saved_state
 import ./catalog
+import ./pairs
 import ./state { database }
 
 fn add_routes(edit router: http.Router<()>) {
   catalog.add_routes(edit router)
+  pairs.add_routes(edit router)
   router.health("/healthz", () => true)
 }
 

@@ -92,3 +92,45 @@ test "datasheets are listed in pages, by part number" {
     expect second.text_at("items.0.part") == "X3" and second.json_at("next") == "null"
   })
 }
+
+// Starts the server with the sample parts entered as X1 and U1.
+fn with_sample_pair(scenario: fn()) {
+  with_server(() => {
+    expect put_crystal("X1", samples.crystal()).status() == 201
+    expect put_amplifier("U1", samples.amplifier()).status() == 201
+    scenario()
+  })
+}
+
+test "a pair's report has its revisions, its verdict and the capacitors to fit" {
+  with_sample_pair(() => {
+    report = anonymous().get("/pairs/X1/U1")
+    expect report.body
+      == [
+        `{"crystal":"X1","crystal_revision":1,"amplifier":"U1","amplifier_revision":1`,
+        `"passes":true,"meets_margin":true,"within_drive":true,"negative_resistance_mohm":1127643`,
+        `"margin":28.19,"required_margin":5.00,"drive_uw":8,"max_drive_uw":100`,
+        `"input_capacitor_ff":11000,"output_capacitor_ff":12000}`,
+      ].join(",")
+    expect report.header("cache-control").contains("no-store")
+  })
+}
+
+test "a request can ask for another factor, but not one under 1" {
+  with_sample_pair(() => {
+    expect anonymous().get("/pairs/X1/U1?required_margin=28.19").json_at("passes") == "true"
+    expect anonymous().get("/pairs/X1/U1?required_margin=28.2").json_at("passes") == "false"
+    for bad in ["0.99", "-5", "5.001", "five", ""] {
+      expect anonymous().get("/pairs/X1/U1?required_margin={bad}").status() == 400
+    }
+  })
+}
+
+test "a pair with an unknown part says which one" {
+  with_sample_pair(() => {
+    no_crystal = anonymous().get("/pairs/X2/U1")
+    expect no_crystal.status() == 404 and no_crystal.text_at("error") == "unknown_crystal"
+    no_amplifier = anonymous().get("/pairs/X1/U2")
+    expect no_amplifier.status() == 404 and no_amplifier.text_at("error") == "unknown_amplifier"
+  })
+}

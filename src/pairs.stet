@@ -1,0 +1,50 @@
+// The routes that report on one pair.
+import format { Flat }
+import json { Json }
+import server/http { Anyone, Response }
+import server/verbs { Verbs }
+import ./answers
+import ./circuit
+import ./datasheets { PartNumber }
+import ./verdicts { RequiredMargin, Verdict }
+
+pub fn add_routes(edit router: http.Router<()>) {
+  router.read("GET /pairs/:crystal/:amplifier", show)
+}
+
+data Criteria is http.Query { required_margin: RequiredMargin = verdicts.usual_required_margin }
+
+data Report is Json {
+  crystal: Text,
+  crystal_revision: Int,
+  amplifier: Text,
+  amplifier_revision: Int,
+  verdict: Flat<Verdict>,
+  input_capacitor_ff: Int,
+  output_capacitor_ff: Int,
+}
+
+fn show(_: Anyone, crystal: PartNumber, amplifier: PartNumber, criteria: Criteria) -> Response {
+  answer = answers.for_pair(crystal, amplifier)
+  pair = answer.pair
+  report = Report {
+    crystal,
+    crystal_revision: pair.crystal.revision,
+    amplifier,
+    amplifier_revision: pair.amplifier.revision,
+    verdict: Flat(verdicts.judge(answer.sweep, criteria.required_margin)),
+    input_capacitor_ff: circuit.capacitor_to_fit_ff(
+      pair.crystal.values, pair.amplifier.values.input_capacitance_ff,
+    ),
+    output_capacitor_ff: circuit.capacitor_to_fit_ff(
+      pair.crystal.values, pair.amplifier.values.output_capacitance_ff,
+    ),
+  }
+
+  never_stored(http.json_of(200, report))
+}
+
+// A copy that a browser or a proxy kept could outlast a revision.
+pub fn never_stored(take response: Response) -> Response {
+  response.header("cache-control", "no-store")
+}
