@@ -14,3 +14,6 @@
 4. Once a revision to either datasheet commits, I'm never again served an answer from the older one.
 5. A revision that I was told is saved is never lost, and its number never stands for other values.
 6. A pair whose datasheets haven't changed isn't swept again while its result is kept.
+
+## Other rules
+- Sweeps are kept in memory. A pair is swept again after a restart, or if the cache filled up and its sweep was the least recently used. Requests that race for a pair's first sweep may each make one.

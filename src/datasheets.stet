@@ -41,6 +41,7 @@ pub data Amplifier is Json {
 
 // A part's current values, and how many sets of values it has had.
 pub data Datasheet<T> { revision: Int, values: T } where revision >= 1
+pub Datasheet<T: Json> is Json
 
 // Returns the datasheet that follows `current` when an engineer enters `values`. Entering the same
 // values again isn't a revision, so a client can safely repeat a request.

@@ -1,7 +1,7 @@
 // These tests run the real server on a simulated network, disk and clock.
 import json
 import tasks
-import server/scenarios { Reply, anonymous, power_loss, start }
+import server/scenarios { Checkpoint, Reply, anonymous, checkpoint, day, power_loss, start, wait }
 import ./datasheets { Amplifier, Crystal }
 import ./samples
 
@@ -132,5 +132,69 @@ test "a pair with an unknown part says which one" {
     expect no_crystal.status() == 404 and no_crystal.text_at("error") == "unknown_crystal"
     no_amplifier = anonymous().get("/pairs/X1/U2")
     expect no_amplifier.status() == 404 and no_amplifier.text_at("error") == "unknown_amplifier"
+  })
+}
+
+fn sweeps_since(since: Checkpoint) -> Int {
+  since.log_lines().count(line => line.contains("sweeping"))
+}
+
+test "a pair is swept once, however often and whenever it's asked for" {
+  with_sample_pair(() => {
+    since = checkpoint()
+    expect anonymous().get("/pairs/X1/U1").int_at("drive_uw") == 8
+
+    _ = put_crystal("X1", samples.crystal())
+    _ = put_crystal("X2", samples.crystal())
+    wait(day * 400, jumps: 2)
+    expect anonymous().get("/pairs/X1/U1?required_margin=30").json_at("passes") == "false"
+    expect sweeps_since(since) == 1
+  })
+}
+
+// The first round's sweeps aren't counted. A request that misses the cache just as another's sweep
+// is being stored makes one of its own.
+test "requests that arrive together get the same answer, which is then kept" {
+  with_sample_pair(() => simulate(only: [], () => {
+    first = tasks.map_index(3, _ => anonymous().get("/pairs/X1/U1"))
+    since = checkpoint()
+    second = tasks.map_index(3, _ => anonymous().get("/pairs/X1/U1"))
+    expect (first + second).all(reply => reply.int_at("drive_uw") == 8)
+    expect sweeps_since(since) == 0
+  }))
+}
+
+test "a revision to either datasheet ends the sweeps of its own pairs, and no others" {
+  with_sample_pair(() => {
+    _ = put_crystal("X2", samples.crystal())
+    for pair in ["X1/U1", "X2/U1"] {
+      expect anonymous().get("/pairs/{pair}").json_at("passes") == "true"
+    }
+
+    since = checkpoint()
+    _ = put_crystal("X1", samples.crystal_with_resistance(400))
+    revised = anonymous().get("/pairs/X1/U1")
+    expect revised.int_at("crystal_revision") == 2 and revised.json_at("margin") == "2.81"
+    expect anonymous().get("/pairs/X2/U1").json_at("passes") == "true"
+    expect sweeps_since(since) == 1
+
+    _ = put_amplifier("U1", samples.amplifier_with_swing(3_000))
+    overdriven = anonymous().get("/pairs/X2/U1")
+    expect overdriven.int_at("amplifier_revision") == 2 and overdriven.int_at("drive_uw") == 182
+    expect overdriven.json_at("passes") == "false"
+  })
+}
+
+test "whatever fails, an acknowledged revision is kept, and the report follows what's stored" {
+  with_sample_pair(() => {
+    _ = anonymous().get("/pairs/X1/U1")
+    reply = simulate(() => put_crystal("X1", samples.crystal_with_resistance(400)))
+
+    revision = anonymous().get("/crystals/X1").int_at("revision")
+    if reply.end is :status(200) { expect revision == 2 }
+    expect anonymous().get("/pairs/X1/U1").json_at("margin")
+      == if revision == 2 { "2.81" } else { "28.19" }
+
+    expect put_crystal("X1", samples.crystal_with_resistance(400)).int_at("revision") == 2
   })
 }
