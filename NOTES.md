@@ -17,3 +17,4 @@
 
 ## Other rules
 - Sweeps are kept in memory. A pair is swept again after a restart, or if the cache filled up and its sweep was the least recently used. Requests that race for a pair's first sweep may each make one.
+- A request whose datasheets are revised while it sweeps starts over. If that happens five times running, it gets 503 with `being_revised`, and never the older answer.

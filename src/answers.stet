@@ -44,12 +44,57 @@ fn swept(pair: Pair) -> Answer {
 
 pub fn new_cache() -> cached.Cache<Sweeper> { cached.new(Sweeper {}) }
 
-pub fn for_pair(crystal: Str, amplifier: Str) -> Answer {
-  cache = settings.Given<cached.Cache<Sweeper>>.get()
-  pair = find_pair(database.state(), crystal, amplifier)
+pub fn for_pair(crystal: Text, amplifier: Text) -> Answer { for_pairs([crystal], [amplifier])[0] }
 
+// Returns an answer for each crystal with each amplifier, crystal by crystal. Don't wait for
+// anything between this and the response, or a revision could commit meanwhile.
+pub fn for_pairs(crystals: [Text], amplifiers: [Text]) -> List<Answer> {
+  // The answers are for the revisions that the store held when it was last read.
+  claim if succeeds {
+    last current_pairs(crystals, amplifiers) returned pairs and are_for(result, pairs)
+  }
+
+  // That read came after all of the sweeps.
+  claim if succeeds {
+    after kept_or_swept(_) returned _ { current_pairs called }
+  }
+
+  once_current(() => current_pairs(crystals, amplifiers), kept_or_swept)
+}
+
+const max_tries = 5
+
+// A revision can commit while a pair is being swept, so this looks again afterward, and starts over
+// if one has.
+fn once_current(
+  find: fn() -> List<Pair> fails error.Error,
+  answer: fn(Pair) -> Answer fails error.Error,
+) -> List<Answer> {
+  var pairs = find()
+  for _ in 0..max_tries {
+    answers = pairs.map(pair => answer(pair))
+    pairs = find()
+    if answers.map(each_answer => each_answer.pair) == pairs { return answers }
+  }
+
+  fail error.with_retry_after(
+    error.unavailable("the datasheets keep changing", code: "being_revised"),
+    1s,
+  )
+}
+
+spec fn are_for(answers: [Answer], pairs: [Pair]) -> Bool {
+  answers.size == pairs.size and every i in 0..pairs.size { answers[i].pair == pairs[i] }
+}
+
+fn kept_or_swept(pair: Pair) -> Answer {
   // allow(mass-assignment): the cache only reads back JSON that it wrote itself
-  cache.ask(pair)
+  settings.Given<cached.Cache<Sweeper>>.get().ask(pair)
+}
+
+fn current_pairs(crystals: [Text], amplifiers: [Text]) -> List<Pair> {
+  state = database.state()
+  crystals.flat_map(crystal => amplifiers.map(amplifier => find_pair(state, crystal, amplifier)))
 }
 
 fn find_pair(state: State, crystal: Str, amplifier: Str) -> Pair {

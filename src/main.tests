@@ -198,3 +198,25 @@ test "whatever fails, an acknowledged revision is kept, and the report follows w
     expect put_crystal("X1", samples.crystal_with_resistance(400)).int_at("revision") == 2
   })
 }
+
+test "among other requests, no engineer is served an answer from before their own revision" {
+  with_sample_pair(() => {
+    _ = simulate(
+      only: [],
+      () => tasks.all(
+        () => {
+          _ = put_crystal("X1", samples.crystal_with_resistance(400))
+          expect anonymous().get("/pairs/X1/U1").json_at("margin") == "2.81"
+        },
+        () => {
+          _ = put_amplifier("U1", samples.amplifier_with_swing(3_000))
+          expect anonymous().get("/pairs/X1/U1").json_at("within_drive") == "false"
+        },
+        () => { expect anonymous().get("/pairs/X1/U1").status() == 200 },
+      ),
+    )
+
+    report = anonymous().get("/pairs/X1/U1")
+    expect report.json_at("margin") == "2.81" and report.int_at("drive_uw") == 1_820
+  })
+}
