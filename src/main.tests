@@ -220,3 +220,26 @@ test "among other requests, no engineer is served an answer from before their ow
     expect report.json_at("margin") == "2.81" and report.int_at("drive_uw") == 1_820
   })
 }
+
+test "a sheet has each point of the current sweep, which it shares with the report" {
+  with_sample_pair(() => {
+    since = checkpoint()
+    _ = anonymous().get("/pairs/X1/U1")
+    sheet = anonymous().get("/pairs/X1/U1/sweep.csv")
+    expect sweeps_since(since) == 1
+    expect sheet.header("content-type") == "text/csv; charset=utf-8"
+    expect sheet.header("cache-control").contains("no-store")
+
+    lines = sheet.body.lines()
+    expect lines.size == 202
+    expect lines[0] == "frequency_hz,negative_resistance_mohm,margin,drive_uw"
+    expect lines[1] == "15998400,1128055,28.20,8" and lines[201] == "16001600,1127643,28.19,8"
+
+    _ = put_crystal("X1", samples.crystal_with_resistance(400))
+    revised = anonymous().get("/pairs/X1/U1/sweep.csv")
+    expect revised.header("content-disposition").contains(`filename="X1-r2_U1-r1.csv"`)
+    expect revised.body.lines()[201] == "16001600,1127643,2.81,73"
+
+    expect anonymous().get("/pairs/X1/U2/sweep.csv").status() == 404
+  })
+}

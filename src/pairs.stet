@@ -1,7 +1,9 @@
 // The routes that report on one pair.
+import csv
 import format { Flat }
 import json { Json }
 import server/http { Anyone, Response }
+import server/sheets
 import server/verbs { Verbs }
 import ./answers
 import ./circuit
@@ -10,6 +12,7 @@ import ./verdicts { RequiredMargin, Verdict }
 
 pub fn add_routes(edit router: http.Router<()>) {
   router.read("GET /pairs/:crystal/:amplifier", show)
+  router.read("GET /pairs/:crystal/:amplifier/sweep.csv", download)
 }
 
 data Criteria is http.Query { required_margin: RequiredMargin = verdicts.usual_required_margin }
@@ -42,6 +45,26 @@ fn show(_: Anyone, crystal: PartNumber, amplifier: PartNumber, criteria: Criteri
   }
 
   never_stored(http.json_of(200, report))
+}
+
+fn download(_: Anyone, crystal: PartNumber, amplifier: PartNumber) -> Response {
+  answer = answers.for_pair(crystal, amplifier)
+  var sheet = csv.Writer.for_programs(',')
+  sheet.write_row(["frequency_hz", "negative_resistance_mohm", "margin", "drive_uw"])
+  for point in answer.sweep.points {
+    margin = verdicts.margin_at(answer.sweep, point)
+    sheet.write_row([
+      "{point.frequency_hz}",
+      "{point.negative_resistance_mohm}",
+      "{margin}",
+      "{point.drive_uw}",
+    ])
+  }
+
+  // The name has the revisions, since the file will outlast them.
+  pair = answer.pair
+  name = "{crystal}-r{pair.crystal.revision}_{amplifier}-r{pair.amplifier.revision}.csv"
+  never_stored(sheets.download(name, sheet))
 }
 
 // A copy that a browser or a proxy kept could outlast a revision.
