@@ -11,12 +11,14 @@ import server/http
 import server/saved_state
 import ./answers
 import ./catalog
+import ./comparison
 import ./pairs
 import ./state { database }
 
 fn add_routes(edit router: http.Router<()>) {
   catalog.add_routes(edit router)
   pairs.add_routes(edit router)
+  comparison.add_routes(edit router)
   router.health("/healthz", () => true)
 }
 

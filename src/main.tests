@@ -243,3 +243,57 @@ test "a sheet has each point of the current sweep, which it shares with the repo
     expect anonymous().get("/pairs/X1/U2/sweep.csv").status() == 404
   })
 }
+
+test "the first page offers every part" {
+  with_sample_pair(() => {
+    form = anonymous().get("/").body
+    expect form.contains("<option>X1</option>") and form.contains("<option>U1</option>")
+  })
+}
+
+// Returns the text of each cell in each row of a comparison, apart from its headings.
+fn rows_of(page: Reply) -> List<List<Text>> {
+  page.body.split_text("<tr>").list()[2..].map(row => {
+    row.split_text("<td")
+      .list()[1..]
+      .map(cell => Text(cell.cut_text("</").0.cut_last('>').1 else panic("a cell has a tag")))
+  })
+}
+
+test "a comparison has a row for each crystal with each amplifier" {
+  with_sample_pair(() => {
+    _ = put_crystal("X2", samples.crystal())
+    _ = put_crystal("X2", samples.crystal_with_resistance(400))
+    _ = put_amplifier("U2", samples.amplifier_with_swing(3_000))
+
+    page = anonymous().get("/compare?crystal=X1&crystal=X2&amplifier=U1&amplifier=U2")
+    expect rows_of(page) == [
+      ["X1 rev 1", "U1 rev 1", "1,127.643 Ω", "28.19", "8 of 100 µW", "Passes", "CSV"],
+      ["X1 rev 1", "U2 rev 1", "1,127.643 Ω", "28.19", "182 of 100 µW", "Fails: overdriven", "CSV"],
+      ["X2 rev 2", "U1 rev 1", "1,127.643 Ω", "2.81", "73 of 100 µW", "Fails: low margin", "CSV"],
+      [
+        "X2 rev 2",
+        "U2 rev 1",
+        "1,127.643 Ω",
+        "2.81",
+        "1820 of 100 µW",
+        "Fails: low margin and overdriven",
+        "CSV",
+      ],
+    ]
+    expect page.body.contains(`href="/pairs/X2/U1/sweep.csv"`)
+    expect page.header("cache-control").contains("no-store")
+
+    expect rows_of(anonymous().get("/compare?crystal=X2&amplifier=U1&required_margin=2"))[0]
+      .has("Passes")
+  })
+}
+
+test "a comparison needs 1 to 200 pairs of known parts" {
+  with_sample_pair(() => {
+    expect anonymous().get("/compare?crystal=X1").status() == 400
+    expect anonymous().get("/compare?amplifier=U1{"&crystal=X1".repeat(201)}").status() == 400
+    expect anonymous().get("/compare?crystal=%3Cb%3E&amplifier=U1").status() == 400
+    expect anonymous().get("/compare?crystal=X1&amplifier=U1&amplifier=U2").status() == 404
+  })
+}

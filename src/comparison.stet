@@ -1,0 +1,105 @@
+// The page that compares pairs side by side, and the form that chooses its parts.
+import error
+import markup
+import server/http { Anyone, Request, Response }
+import server/page
+import server/verbs { Verbs }
+import ./answers { Answer }
+import ./datasheets { PartNumber }
+import ./pairs { never_stored }
+import ./state { database }
+import ./verdicts { RequiredMargin, Verdict }
+
+pub fn add_routes(edit router: http.Router<()>) {
+  router.read("GET /", choose)
+  router.read("GET /compare", compare)
+}
+
+const style: Html = embed "style.html"
+
+fn choose(_: Anyone, request: Request) -> Response {
+  database.read(request, state => {
+    crystals = state.crystals.all().keys().map(option)
+    amplifiers = state.amplifiers.all().keys().map(option)
+    document(
+      "Choose parts to compare",
+      """
+        <form action="/compare">
+          <label>Crystals <select name="crystal" size="12" multiple required>{crystals}</select></label>
+          <label>Amplifiers <select name="amplifier" size="12" multiple required>{amplifiers}</select></label>
+          <label>Required margin <input name="required_margin" type="number" min="1" step="0.01" value="{verdicts.usual_required_margin.text()}" required></label>
+          <button>Compare</button>
+        </form>
+        """,
+    )
+  })
+}
+
+fn option(part: Text) -> Html { "<option>{part}</option>" }
+
+const max_pairs = 200
+
+// Each crystal is compared with each amplifier.
+data Selection is http.Query {
+  crystal: List<PartNumber> = [],
+  amplifier: List<PartNumber> = [],
+  required_margin: RequiredMargin = verdicts.usual_required_margin,
+}
+
+fn Selection.check_size(self) {
+  error.check(
+    1 <= @crystal.size * @amplifier.size <= max_pairs,
+    "choose parts that make 1 to {max_pairs} pairs",
+  )
+}
+
+fn compare(_: Anyone, selection: Selection) -> Response {
+  selection.check_size()
+  rows = answers.for_pairs(selection.crystal, selection.amplifier)
+    .map(answer => row(answer, selection.required_margin))
+  document(
+    "Oscillator margins",
+    """
+      <p>A pair needs a margin of {selection.required_margin.text()}. Each figure is the worst in the crystal's band. <a href="/">Choose other parts</a></p>
+      <table>
+        <tr><th>Crystal</th><th>Amplifier</th><th>Negative resistance</th><th>Margin</th><th>Drive level</th><th>Result</th><th>Sweep</th></tr>
+        {rows}
+      </table>
+      """,
+  )
+}
+
+type Ohms = Decimal(3)
+
+fn row(answer: Answer, required: RequiredMargin) -> Html {
+  pair = answer.pair
+  verdict = verdicts.judge(answer.sweep, required)
+  """
+    <tr>
+      <td>{pair.crystal_part} rev {pair.crystal.revision}</td>
+      <td>{pair.amplifier_part} rev {pair.amplifier.revision}</td>
+      <td>{Ohms.units(verdict.negative_resistance_mohm).text().with_commas()} Ω</td>
+      <td>{verdict.margin.text()}</td>
+      <td>{verdict.drive_uw} of {verdict.max_drive_uw} µW</td>
+      {outcome(verdict.meets_margin, verdict.within_drive)}
+      <td><a href="/pairs/{pair.crystal_part}/{pair.amplifier_part}/sweep.csv">CSV</a></td>
+    </tr>
+    """
+}
+
+table outcome(meets_margin: Bool, within_drive: Bool) -> Html {
+  true  | true  => "<td class='pass'>Passes</td>"
+  false | true  => "<td class='fail'>Fails: low margin</td>"
+  true  | false => "<td class='fail'>Fails: overdriven</td>"
+  false | false => "<td class='fail'>Fails: low margin and overdriven</td>"
+}
+
+fn document(title: Str, body: Html) -> Response {
+  never_stored(page.html(200, """
+    <!doctype html>
+    <html lang="en">
+    <head><meta charset="utf-8"><meta name="viewport" content="width=device-width"><title>{title}</title>{style}</head>
+    <body><h1>{title}</h1>{body}</body>
+    </html>
+    """))
+}
