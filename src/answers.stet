@@ -92,7 +92,7 @@ fn kept_or_swept(pair: Pair) -> Answer {
   settings.Given<cached.Cache<Sweeper>>.get().ask(pair)
 }
 
-fn current_pairs(crystals: [Text], amplifiers: [Text]) -> List<Pair> {
+pub fn current_pairs(crystals: [Text], amplifiers: [Text]) -> List<Pair> {
   state = database.state()
   crystals.flat_map(crystal => amplifiers.map(amplifier => find_pair(state, crystal, amplifier)))
 }

@@ -3,6 +3,7 @@ import error
 import markup
 import server/http { Anyone, Request, Response }
 import server/page
+import server/updates
 import server/verbs { Verbs }
 import ./answers { Answer }
 import ./datasheets { PartNumber }
@@ -13,9 +14,12 @@ import ./verdicts { RequiredMargin, Verdict }
 pub fn add_routes(edit router: http.Router<()>) {
   router.read("GET /", choose)
   router.read("GET /compare", compare)
+  router.stream("GET /compare/events", watch)
+  router.read("GET /compare.js", (_: Anyone) => http.asset("text/javascript", script))
 }
 
 const style: Html = embed "style.html"
+const script: Literal = embed "compare.js"
 
 fn choose(_: Anyone, request: Request) -> Response {
   database.read(request, state => {
@@ -65,8 +69,20 @@ fn compare(_: Anyone, selection: Selection) -> Response {
         <tr><th>Crystal</th><th>Amplifier</th><th>Negative resistance</th><th>Margin</th><th>Drive level</th><th>Result</th><th>Sweep</th></tr>
         {rows}
       </table>
+      <p id="notice" role="status"></p>
+      <script type="module" src="/compare.js"></script>
       """,
   )
+}
+
+// Tells an open comparison when one of its datasheets is revised. Revisions only rise, so a
+// datasheet that's changed and then changed back is noticed too.
+fn watch(_: Anyone, edit out: http.Stream, request: Request, selection: Selection) {
+  selection.check_size()
+  updates.notify_on_change(request, "", edit out, () => {
+    answers.current_pairs(selection.crystal, selection.amplifier)
+      .map(pair => (pair.crystal.revision, pair.amplifier.revision))
+  })
 }
 
 type Ohms = Decimal(3)

@@ -297,3 +297,27 @@ test "a comparison needs 1 to 200 pairs of known parts" {
     expect anonymous().get("/compare?crystal=X1&amplifier=U1&amplifier=U2").status() == 404
   })
 }
+
+test "an open comparison hears of each revision to its own parts, and of nothing else" {
+  with_sample_pair(() => {
+    expect anonymous().get("/compare?crystal=X1&amplifier=U1").body.contains(`src="/compare.js"`)
+    expect anonymous().get("/compare.js").body.contains("/compare/events")
+
+    live = anonymous().stream("/compare/events?crystal=X1&amplifier=U1")
+    expect live.next(2s).contains("changed")
+
+    _ = put_crystal("X1", samples.crystal())
+    _ = put_crystal("X2", samples.crystal())
+    expect live.read_for(5s).is_empty()
+
+    _ = put_crystal("X1", samples.crystal_with_resistance(400))
+    expect live.next(2s).contains("changed")
+    expect rows_of(anonymous().get("/compare?crystal=X1&amplifier=U1"))[0].has("Fails: low margin")
+
+    _ = put_amplifier("U1", samples.amplifier_with_swing(700))
+    expect live.next(2s).contains("changed")
+
+    expect anonymous().stream("/compare/events?crystal=X3&amplifier=U1").response.status() == 404
+    expect anonymous().stream("/compare/events?crystal=X1").response.status() == 400
+  })
+}
