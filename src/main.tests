@@ -1,6 +1,8 @@
 // These tests run the real server on a simulated network, disk and clock.
 import json
 import tasks
+import server/access_test { Customer }
+import server/request_search
 import server/scenarios { Checkpoint, Reply, anonymous, checkpoint, day, power_loss, start, wait }
 import ./datasheets { Amplifier, Crystal }
 import ./samples
@@ -320,4 +322,23 @@ test "an open comparison hears of each revision to its own parts, and of nothing
     expect anonymous().stream("/compare/events?crystal=X3&amplifier=U1").response.status() == 404
     expect anonymous().stream("/compare/events?crystal=X1").response.status() == 400
   })
+}
+
+fn set_up_bench(name: Str) -> Customer {
+  _ = put_crystal(name, samples.crystal())
+  _ = put_amplifier(name, samples.amplifier())
+  for path in [
+    "/pairs/{name}/{name}",
+    "/pairs/{name}/{name}/sweep.csv",
+    "/compare?crystal={name}&amplifier={name}",
+  ] {
+    expect anonymous().get(path).status() == 200
+  }
+
+  Customer { people: [anonymous()] }
+}
+
+test "no sequence of requests breaks a rule, panics or gets a 500" (seed: request_search.Seed) {
+  set_time_limit(120s)
+  request_search.run(with_server, seed, set_up_bench)
 }
