@@ -18,3 +18,11 @@
 ## Other rules
 - Sweeps are kept in memory. A pair is swept again after a restart, or if the cache filled up and its sweep was the least recently used. Requests that race for a pair's first sweep may each make one.
 - A request whose datasheets are revised while it sweeps starts over. If that happens five times running, it gets 503 with `being_revised`, and never the older answer.
+- A part number has 1 to 64 letters, digits, `-`, `_` or `.`, and begins with a letter or a digit. Case matters. Any other gets 404 in a path.
+- Entering the values that a datasheet already has isn't a revision. If two engineers revise one at once, each gets a revision, and the later one stands.
+- Only a datasheet's current revision is kept, and a datasheet can't be deleted.
+- There's room for 10,000 crystals and 10,000 amplifiers. One more gets 507.
+- A sweep has 201 evenly spaced points, at whole hertz. A band under 200 Hz wide has one at each hertz, so a band of one frequency has one point.
+- A required factor is at least 1, and has at most two decimal places.
+- A comparison has 1 to 200 pairs.
+- Reports, sheets and pages are sent as `no-store`, so that no browser or proxy keeps one past a revision.

@@ -1,3 +1,70 @@
 # Oscillator Margin Service
 
-An HTTP service that tells whether a quartz crystal and an oscillator amplifier will start reliably, and whether the amplifier overdrives the crystal.
+An HTTP service that tells whether a quartz crystal and an oscillator amplifier will start reliably, and whether the amplifier overdrives the crystal. It sweeps each pair across the crystal's band, and keeps the result until either datasheet is revised.
+
+## Running it
+
+    stet build
+    tmp/main
+
+It listens on http://127.0.0.1:8080 and saves its data in data/. `HOST`, `PORT` and `DATA` change those. **Nobody signs in, so anyone who can reach it can revise any datasheet.**
+
+Enter a crystal and an amplifier, and ask about the pair:
+
+    curl -X PUT 127.0.0.1:8080/crystals/X16 --json '{"band": {"low_hz": 15998400, "high_hz": 16001600},
+      "motional_resistance_mohm": 40000, "shunt_capacitance_ff": 2000, "load_capacitance_ff": 8000, "max_drive_uw": 100}'
+    curl -X PUT 127.0.0.1:8080/amplifiers/U1 --json '{"transconductance_na_per_v": 5000000,
+      "input_capacitance_ff": 5000, "output_capacitance_ff": 4000, "swing_mv": 600}'
+    curl 127.0.0.1:8080/pairs/X16/U1
+    curl -OJ 127.0.0.1:8080/pairs/X16/U1/sweep.csv
+
+The report has the worst figures in the band, and the capacitors to fit from each pin to ground:
+
+```json
+{"crystal":"X16","crystal_revision":1,"amplifier":"U1","amplifier_revision":1,
+ "passes":true,"meets_margin":true,"within_drive":true,"negative_resistance_mohm":1127643,
+ "margin":28.19,"required_margin":5.00,"drive_uw":8,"max_drive_uw":100,
+ "input_capacitor_ff":11000,"output_capacitor_ff":12000}
+```
+
+| Route | What it does |
+|-|-|
+| `PUT /crystals/:part`, `PUT /amplifiers/:part` | Enters a whole datasheet, or its next revision |
+| `GET /crystals/:part`, `GET /amplifiers/:part` | Shows the current revision |
+| `GET /crystals`, `GET /amplifiers` | Lists them, up to `?limit=200` at a time. Pass a page's `next` as `?from=` |
+| `GET /pairs/:crystal/:amplifier` | Reports on a pair. The required factor is 5, unless you pass another, as in `?required_margin=10` |
+| `GET /pairs/:crystal/:amplifier/sweep.csv` | Downloads each point's frequency, negative resistance, margin and drive level |
+| `GET /` | A page for choosing parts to compare |
+| `GET /compare?crystal=…&amplifier=…` | A page that compares each crystal named with each amplifier, and refreshes when one is revised. It takes `required_margin` too |
+| `GET /compare/events?…` | The server-sent events that refresh that page |
+| `GET /healthz` | Says whether the service is ready |
+
+Every datasheet value is a whole number from 1 up, in the unit that ends its name. Bands lie from 1 kHz to 1 GHz. The other limits are 1 MΩ, 1 nF, 1 W, 1 A/V and 20 V.
+
+## The circuit
+
+It's a Pierce oscillator with no series resistor. C1 and C2, from each pin to ground, are twice the crystal's load capacitance, or the pin's own capacitance if that's more. C0 is the shunt capacitance, Rm is the motional resistance, and V is `swing_mv`, the peak-to-peak swing at whichever pin swings more.
+
+    negative resistance = gm·C1·C2 / ((gm·C0)² + ω²·(C1·C2 + C0·C1 + C0·C2)²)
+    margin              = negative resistance / Rm
+    drive level         = Rm · (ω·(C0 + C1·C2 / (C1 + C2))·V)² / 2
+
+Negative resistance and margin are rounded down, and drive level is rounded up. This is a first-order model, which hasn't been compared with a real board.
+
+## What's proved, and what isn't
+
+**Proved**
+- A sweep is judged to pass exactly when, at each of its points, the margin meets the required factor and the drive level is at or below the crystal's maximum. One whose negative resistance is under the motional resistance never passes. The verdict's figures are no better than any point's.
+- Every sweep frequency lies inside the crystal's band, the frequencies strictly increase, and they include both edges.
+- No route removes a datasheet, or changes its values without raising its revision by one.
+
+**Checked on every request**
+- After its sweeps, a request reads the datasheets again, and only uses answers that are for those revisions. It's proved that the function which hands out answers can't skip that check. A response that's already on its way when a revision commits isn't called back.
+
+**Only tested**
+- The formulas, against calculations by hand and a separate model of the network.
+- That reports, sheets and pages show what was worked out, and that an open comparison is told of each revision.
+- That sweeps are reused, and that an acknowledged revision survives a crash, a power loss or a full disk.
+
+**Not tested**
+- The script that refreshes the comparison page, src/compare.js, hasn't been run in a browser.
