@@ -22,7 +22,8 @@ pub type NanoampsPerVolt = Int where 1 <= it <= 1_000_000_000
 pub type Millivolts = Int where 1 <= it <= 20_000
 
 // Both edges are inside the band.
-pub data Band { low_hz: Hertz, high_hz: Hertz } where low_hz <= high_hz
+pub data Band { low_hz: Hertz, high_hz: Hertz }
+  where low_hz <= high_hz, "low_hz must be at most high_hz"
 
 pub data Crystal is Json {
   band: Band,

@@ -59,6 +59,9 @@ test "a crystal with a bad value or part number is refused" {
       expect anonymous().put("/crystals/X1", bad).status() == 400
     }
 
+    upside_down = anonymous().put("/crystals/X1", good.replace("15998400", "16001601"))
+    expect upside_down.text_at("message") == "band: low_hz must be at most high_hz"
+
     for part in ["-X1", "X%201", "X%22", "X".repeat(65)] {
       expect anonymous().put("/crystals/{part}", good).status() == 404
     }
