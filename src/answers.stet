@@ -17,9 +17,21 @@ pub data Pair is Json {
 }
 
 pub type Answer { pub readonly pair: Pair, pub readonly sweep: Sweep }
-  claim @sweep.crystal == @pair.crystal.values
+  // The sweep was made from both of the revisions that are served beside it.
+  claim @sweep.crystal == @pair.crystal.values and @sweep.amplifier == @pair.amplifier.values
 
 pub Answer is Json
+
+// The cache keeps its keys and its answers as JSON.
+pub proof fn cache_loses_nothing(answer: Answer, other: Pair) {
+  // An answer comes back with the very points that went in.
+  claim json.try_decode<Answer>(json.encode(answer)) == answer
+
+  // No other parts or revisions have its key.
+  claim if json.encode(other) == json.encode(answer.pair) {
+    json.try_decode<Pair>(json.encode(other)) == other and other == answer.pair
+  }
+}
 
 pub type Sweeper {}
 
@@ -28,6 +40,9 @@ pub Sweeper is cached.Source {
   ttl = forever
 
   fn answer(self, pair: Pair) -> Answer {
+    // What goes into the cache is the sweep of the pair that it's kept under.
+    claim succeeds and result == swept(pair)
+
     Log.line(
       "sweeping crystal {pair.crystal_part} revision {pair.crystal.revision} with amplifier {pair.amplifier_part} revision {pair.amplifier.revision}"
     )

@@ -10,8 +10,13 @@ pub type NegativeResistance = Int where 0 <= it <= 100_000_000_000_000
 
 pub data Point { frequency_hz: Hertz, negative_resistance_mohm: NegativeResistance, drive_uw: Int }
 
-// A sweep keeps the crystal that it was made for, so it can't be judged by another's limits.
-pub type Sweep { pub readonly crystal: Crystal, pub readonly points: List<Point> }
+// A sweep keeps the values that it was made from, so it can't be judged by another crystal's limits
+// or passed off as another amplifier's.
+pub type Sweep {
+  pub readonly crystal: Crystal,
+  pub readonly amplifier: Amplifier,
+  pub readonly points: List<Point>,
+}
   claim @points.size >= 1
   // Every frequency lies inside the crystal's band.
   claim every point in @points {
@@ -23,7 +28,14 @@ pub type Sweep { pub readonly crystal: Crystal, pub readonly points: List<Point>
 pub Sweep is Json
 
 pub fn sweep(crystal: Crystal, amplifier: Amplifier) -> Sweep {
-  claim result.crystal == crystal
+  claim result.crystal == crystal and result.amplifier == amplifier
+
+  // Each point has the figures of these two parts, at its own frequency.
+  claim every point in result.points {
+    point.negative_resistance_mohm
+        == circuit.negative_resistance_mohm(crystal, amplifier, point.frequency_hz)
+      and point.drive_uw == circuit.drive_uw(crystal, amplifier, point.frequency_hz)
+  }
 
   // It reaches both edges of the band. A pair is at its worst at the top one.
   claim result.points[0].frequency_hz == crystal.band.low_hz
@@ -35,7 +47,7 @@ pub fn sweep(crystal: Crystal, amplifier: Amplifier) -> Sweep {
     drive_uw: circuit.drive_uw(crystal, amplifier, frequency_hz),
   })
 
-  Sweep { crystal, points }
+  Sweep { crystal, amplifier, points }
 }
 
 // Spreads the points evenly. A narrow band has fewer, one at each whole hertz, so that none
