@@ -3,6 +3,7 @@ import error
 import json { Json }
 import settings
 import server/cached
+import server/saved_state { Database }
 import ./datasheets { Amplifier, Crystal, Datasheet }
 import ./state { database, State }
 import ./sweeps { Sweep }
@@ -59,7 +60,15 @@ fn swept(pair: Pair) -> Answer {
 
 pub fn new_cache() -> cached.Cache<Sweeper> { cached.new(Sweeper {}) }
 
-pub fn for_pair(crystal: Text, amplifier: Text) -> Answer { for_pairs([crystal], [amplifier])[0] }
+pub fn for_pair(crystal: Text, amplifier: Text) -> Answer {
+  // The answer is for these two parts, as the store held them when it was last read.
+  claim if succeeds {
+    last Database<State>.state(_) returned state
+      and is_stored(result.pair, state, crystal, amplifier)
+  }
+
+  for_pairs([crystal], [amplifier])[0]
+}
 
 // Returns an answer for each crystal with each amplifier, crystal by crystal. Don't wait for
 // anything between this and the response, or a revision could commit meanwhile.
@@ -69,9 +78,19 @@ pub fn for_pairs(crystals: [Text], amplifiers: [Text]) -> List<Answer> {
     last current_pairs(crystals, amplifiers) returned pairs and are_for(result, pairs)
   }
 
+  claim if succeeds {
+    last Database<State>.state(_) returned state
+      and are_stored(result.map(answer => answer.pair), state, crystals, amplifiers)
+  }
+
   // That read came after all of the sweeps.
   claim if succeeds {
     after kept_or_swept(_) returned _ { current_pairs called }
+  }
+
+  // Unless a part is unknown or the cache fails, it only gives up after five tries.
+  claim if fails {
+    current_pairs failed _ or kept_or_swept failed _ or current_pairs.calls.size == 6
   }
 
   once_current(() => current_pairs(crystals, amplifiers), kept_or_swept)
@@ -108,16 +127,48 @@ fn kept_or_swept(pair: Pair) -> Answer {
 }
 
 pub fn current_pairs(crystals: [Text], amplifiers: [Text]) -> List<Pair> {
-  state = database.state()
+  // The pairs all come from one look at the store, and are refused only for an unknown part.
+  claim Database.state.calls.size == 1
+  claim last Database<State>.state(_) returned state
+    and if succeeds {
+      are_stored(result, state, crystals, amplifiers)
+    } else {
+      not are_known(state, crystals, amplifiers)
+    }
+
+  pairs_in(database.state(), crystals, amplifiers)
+}
+
+fn pairs_in(state: State, crystals: [Text], amplifiers: [Text]) -> List<Pair> {
+  claim if succeeds { are_stored(result, state, crystals, amplifiers) }
+  claim if are_known(state, crystals, amplifiers) { succeeds }
+
   crystals.flat_map(crystal => amplifiers.map(amplifier => find_pair(state, crystal, amplifier)))
+}
+
+spec fn are_known(state: State, crystals: [Text], amplifiers: [Text]) -> Bool {
+  every part in crystals { state.crystals.has(part) }
+    and every part in amplifiers { state.amplifiers.has(part) }
+}
+
+// There's a pair for each crystal with each amplifier, crystal by crystal, and it has the
+// datasheets that are stored under those two part numbers.
+spec fn are_stored(pairs: [Pair], state: State, crystals: [Text], amplifiers: [Text]) -> Bool {
+  pairs.size == crystals.size * amplifiers.size and every i in 0..pairs.size {
+    is_stored(pairs[i], state, crystals[i / amplifiers.size], amplifiers[i % amplifiers.size])
+  }
+}
+
+spec fn is_stored(pair: Pair, state: State, crystal: Str, amplifier: Str) -> Bool {
+  pair.crystal_part == crystal
+    and pair.crystal == state.crystals.get(crystal)
+    and pair.amplifier_part == amplifier
+    and pair.amplifier == state.amplifiers.get(amplifier)
 }
 
 fn find_pair(state: State, crystal: Str, amplifier: Str) -> Pair {
   claim succeeds == (state.crystals.has(crystal) and state.amplifiers.has(amplifier))
-  claim if succeeds {
-    result.crystal == state.crystals.get(crystal)
-      and result.amplifier == state.amplifiers.get(amplifier)
-  }
+  claim if succeeds { is_stored(result, state, crystal, amplifier) }
 
   Pair {
     crystal_part: crystal,
