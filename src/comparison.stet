@@ -58,6 +58,9 @@ fn Selection.check_size(self) {
 }
 
 fn compare(_: Anyone, selection: Selection) -> Response {
+  // Nothing waits between the last look at the store and the response.
+  claim never uses tasks except [answers.for_pairs]
+
   selection.check_size()
   rows = answers.for_pairs(selection.crystal, selection.amplifier)
     .map(answer => row(answer, selection.required_margin))

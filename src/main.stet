@@ -6,14 +6,33 @@ import cores
 import settings
 import system
 import server/auth
+import server/cached
 import server/config
 import server/http
 import server/saved_state
 import ./answers
 import ./catalog
+import ./circuit
 import ./comparison
 import ./pairs
 import ./state { database }
+import ./verdicts
+
+// No route can get figures without the second look at the store that `for_pairs` takes. Nothing
+// else works them out or reads the cache.
+claim never uses circuit.negative_resistance_mohm except [answers.for_pairs]
+claim never uses circuit.drive_uw except [answers.for_pairs]
+claim never uses cached.Store except [answers.for_pairs]
+
+// Each verdict is on a sweep that this same request got from its latest `for_pairs`.
+claim before verdicts.judge(sweep, _) inside http.run_route {
+  last answers.for_pairs(_, _) returned current and current.any(answer => answer.sweep == sweep)
+}
+
+// So is each margin, which covers the rows of a sheet.
+claim before verdicts.margin_at(sweep, _) inside http.run_route {
+  last answers.for_pairs(_, _) returned current and current.any(answer => answer.sweep == sweep)
+}
 
 fn add_routes(edit router: http.Router<()>) {
   catalog.add_routes(edit router)

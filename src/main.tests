@@ -4,20 +4,12 @@ import tasks
 import server/access_test { Customer }
 import server/request_search
 import server/scenarios { Checkpoint, Reply, anonymous, checkpoint, day, power_loss, start, wait }
-import ./datasheets { Amplifier, Crystal }
+import ./engineer { put_amplifier, put_crystal, rows_of }
 import ./samples
 
 with scenarios
 
 fn with_server(scenario: fn()) { scenarios.run(main, scenario) }
-
-fn put_crystal(part: Str, values: Crystal) -> Reply {
-  anonymous().put("/crystals/{part}", json.encode(values))
-}
-
-fn put_amplifier(part: Str, values: Amplifier) -> Reply {
-  anonymous().put("/amplifiers/{part}", json.encode(values))
-}
 
 test "new values are a new revision, and the same values aren't" {
   with_server(() => {
@@ -253,15 +245,6 @@ test "the first page offers every part" {
   with_sample_pair(() => {
     form = anonymous().get("/").body
     expect form.contains("<option>X1</option>") and form.contains("<option>U1</option>")
-  })
-}
-
-// Returns the text of each cell in each row of a comparison, apart from its headings.
-fn rows_of(page: Reply) -> List<List<Text>> {
-  page.body.split_text("<tr>").list()[2..].map(row => {
-    row.split_text("<td")
-      .list()[1..]
-      .map(cell => Text(cell.cut_text("</").0.cut_last('>').1 else panic("a cell has a tag")))
   })
 }
 

@@ -28,6 +28,9 @@ data Report is Json {
 }
 
 fn show(_: Anyone, crystal: PartNumber, amplifier: PartNumber, criteria: Criteria) -> Response {
+  // Nothing waits between the last look at the store and the response.
+  claim never uses tasks except [answers.for_pairs]
+
   answer = answers.for_pair(crystal, amplifier)
   pair = answer.pair
   report = Report {
@@ -48,6 +51,9 @@ fn show(_: Anyone, crystal: PartNumber, amplifier: PartNumber, criteria: Criteri
 }
 
 fn download(_: Anyone, crystal: PartNumber, amplifier: PartNumber) -> Response {
+  // Nothing waits between the last look at the store and the response.
+  claim never uses tasks except [answers.for_pairs]
+
   answer = answers.for_pair(crystal, amplifier)
   var sheet = csv.Writer.for_programs(',')
   sheet.write_row(["frequency_hz", "negative_resistance_mohm", "margin", "drive_uw"])

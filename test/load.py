@@ -3,6 +3,7 @@
 import http.client
 import json
 import os
+import re
 import subprocess
 import threading
 import time
@@ -36,12 +37,12 @@ def call(method, path, values=None):
     body = values and json.dumps(values)
     local.connection.request(method, path, body, {"content-type": "application/json"})
     response = local.connection.getresponse()
-    return response.status, response.read().decode()
+    return response, response.read().decode()
 
 
 def expect(status, method, path, values=None):
-    got, body = call(method, path, values)
-    assert got == status, (method, path[:100], got, body[:200])
+    response, body = call(method, path, values)
+    assert response.status == status, (method, path[:100], response.status, body[:200])
     return body
 
 
@@ -76,29 +77,54 @@ def send_largest_reads():
     stream.close()
 
 
+def revisions_in_report(_, body):
+    report = json.loads(body)
+    revision = report["crystal_revision"]
+    assert revision == 1 or report["max_drive_uw"] == revision
+    return revision, report["amplifier_revision"]
+
+
+def revisions_in_sheet(response, _):
+    return tuple(map(int, re.findall(r"-r(\d+)", response.getheader("content-disposition"))[:2]))
+
+
+def revisions_in_page(_, body):
+    crystal, amplifier = map(int, re.findall(r" rev (\d+)<", body))
+    assert crystal == 1 or f" of {crystal} µW" in body
+    return crystal, amplifier
+
+
 def race_revisions():
-    """Each revision's maximum drive level is its own number, which ties an answer to its values."""
-    acknowledged = 1
+    """Each crystal revision's maximum drive level is its own number, which ties an answer to it."""
+    acknowledged = (1, 1)
     is_done = False
 
-    def read():
+    def read(path, revisions_in):
+        answered = 0
         while not is_done:
             at_least = acknowledged
-            status, body = call("GET", f"/pairs/{part(1)}/{part(1)}")
-            report = json.loads(body)
-            if status == 503 and report["error"] == "being_revised":
+            response, body = call("GET", path)
+            if response.status == 503 and json.loads(body)["error"] == "being_revised":
                 continue
-            assert status == 200, body
-            revision = report["crystal_revision"]
-            assert revision >= at_least, f"revision {revision} was served after {at_least}"
-            assert revision == 1 or report["max_drive_uw"] == revision
+            assert response.status == 200, body
+            served = revisions_in(response, body)
+            assert served[0] >= at_least[0] and served[1] >= at_least[1], (path, served, at_least)
+            answered += 1
+        assert answered > 0, path
 
-    with ThreadPoolExecutor(8) as pool:
-        readers = [pool.submit(read) for _ in range(8)]
+    routes = [
+        (f"/pairs/{part(1)}/{part(1)}", revisions_in_report),
+        (f"/pairs/{part(1)}/{part(1)}/sweep.csv", revisions_in_sheet),
+        (f"/compare?crystal={part(1)}&amplifier={part(1)}", revisions_in_page),
+    ]
+    with ThreadPoolExecutor(9) as pool:
+        readers = [pool.submit(read, *route) for route in routes * 3]
         try:
             for revision in range(2, 500):
                 expect(200, "PUT", f"/crystals/{part(1)}", {**CRYSTAL, "max_drive_uw": revision})
-                acknowledged = revision
+                acknowledged = (revision, revision - 1)
+                expect(200, "PUT", f"/amplifiers/{part(1)}", {**AMPLIFIER, "swing_mv": revision})
+                acknowledged = (revision, revision)
         finally:
             is_done = True
         for reader in readers:

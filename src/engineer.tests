@@ -1,0 +1,21 @@
+// What an engineer does and reads, for the tests that run the server.
+import json
+import server/scenarios { Reply, anonymous }
+import ./datasheets { Amplifier, Crystal }
+
+pub fn put_crystal(part: Str, values: Crystal) -> Reply {
+  anonymous().put("/crystals/{part}", json.encode(values))
+}
+
+pub fn put_amplifier(part: Str, values: Amplifier) -> Reply {
+  anonymous().put("/amplifiers/{part}", json.encode(values))
+}
+
+// Returns the text of each cell in each row of a comparison, apart from its headings.
+pub fn rows_of(page: Reply) -> List<List<Text>> {
+  page.body.split_text("<tr>").list()[2..].map(row => {
+    row.split_text("<td")
+      .list()[1..]
+      .map(cell => Text(cell.cut_text("</").0.cut_last('>').1 else panic("a cell has a tag")))
+  })
+}

@@ -1,0 +1,100 @@
+// Revisions that commit while a report, a sheet or a comparison is being worked out.
+import tasks
+import server/cached
+import server/scenarios { Reply, anonymous, wait }
+import ./engineer { put_amplifier, put_crystal, rows_of }
+import ./main
+import ./samples
+
+with scenarios
+
+// A scene's sweeps take no time, so this holds each one up for a second, whether it's kept or not.
+type SlowCache {}
+
+SlowCache is cached.Store {
+  fn load(self, key: Str) -> cached.Store.load {
+    _ = tasks.sleep(1s)
+    cached.Store.load(key)
+  }
+
+  forward add
+}
+
+fn slow_main() -> u8 {
+  with cached.Store = SlowCache {} { main.main() }
+}
+
+fn with_slow_sweeps(scenario: fn()) {
+  scenarios.run(slow_main, () => {
+    for part in ["X1", "X2"] { expect put_crystal(part, samples.crystal()).status() == 201 }
+    expect put_amplifier("U1", samples.amplifier()).status() == 201
+    scenario()
+  })
+}
+
+const paths: List<Text> = [
+  "/pairs/X1/U1",
+  "/pairs/X1/U1/sweep.csv",
+  "/compare?crystal=X1&amplifier=U1",
+]
+
+type Part = crystal | amplifier
+
+// Each step gives X1 or U1 values that change its figures.
+fn revise(part: Part, step: Int) {
+  reply = match part {
+    :crystal => put_crystal("X1", samples.crystal_with_resistance(400 + step))
+    :amplifier => put_amplifier("U1", samples.amplifier_with_swing(3_000 + 100 * step))
+  }
+
+  expect reply.status() == 200
+}
+
+// Returns the reply to a request that's overtaken by a revision in each of its first few tries.
+fn get_despite(path: Str, part: Part, revisions: Int) -> Reply {
+  (reply, _) = tasks.all(
+    () => anonymous().get(path),
+    () => for step in 0..revisions {
+      wait(if step == 0 { 500ms } else { 1s })
+      revise(part, step)
+    },
+  )
+
+  reply
+}
+
+test "a request that revisions overtake is answered from the last of them" {
+  path = paths[each(0..paths.size)]
+  with_slow_sweeps(() => {
+    is_kept = each(false, true)
+    if is_kept { expect anonymous().get(path).status() == 200 }
+
+    reply = get_despite(path, each(Part.all), each(1, 4))
+    expect reply.status() == 200 and reply.body == anonymous().get(path).body
+  })
+}
+
+test "a request that's overtaken five times running gets 503, and no figures" {
+  path = paths[each(0..paths.size)]
+  with_slow_sweeps(() => {
+    reply = get_despite(path, each(Part.all), 5)
+    expect reply.status() == 503 and reply.text_at("error") == "being_revised"
+    expect reply.header("retry-after") == "1"
+    expect anonymous().get(path).status() == 200
+  })
+}
+
+test "a comparison drops a finished row if its crystal is revised while a later row is swept" {
+  with_slow_sweeps(() => {
+    (page, _) = tasks.all(
+      () => anonymous().get("/compare?crystal=X1&crystal=X2&amplifier=U1"),
+      () => {
+        wait(1500ms)
+        revise(:crystal, 0)
+      },
+    )
+
+    expect rows_of(page).map(row => (row[0], row[3]))
+      == [("X1 rev 2", "2.81"), ("X2 rev 1", "28.19")]
+  })
+}
