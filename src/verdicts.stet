@@ -1,5 +1,6 @@
 // Decides whether a pair passes, from its sweep.
 import json { Json }
+import ./datasheets { Crystal }
 import ./sweeps { Point, Sweep }
 
 // How many times over the negative resistance covers the motional resistance.
@@ -47,6 +48,19 @@ pub fn judge(sweep: Sweep, required: RequiredMargin) -> Verdict {
       and result.drive_uw >= point.drive_uw
   }
 
+  // Nor worse, since each is that of some point.
+  claim any point in sweep.points {
+    result.negative_resistance_mohm == point.negative_resistance_mohm
+  }
+
+  claim any point in sweep.points { result.drive_uw == point.drive_uw }
+  claim is_margin(result.margin, result.negative_resistance_mohm, sweep.crystal)
+
+  // It shows the limits that it judged by, and its answers follow from what it shows.
+  claim result.required_margin == required and result.max_drive_uw == sweep.crystal.max_drive_uw
+  claim result.meets_margin == (result.margin >= result.required_margin)
+  claim result.within_drive == (result.drive_uw <= result.max_drive_uw)
+
   weakest =
     sweep.points.min_by(point => point.negative_resistance_mohm) else panic("a sweep has a point")
   hottest = sweep.points.max_by(point => point.drive_uw) else panic("a sweep has a point")
@@ -68,5 +82,14 @@ pub fn judge(sweep: Sweep, required: RequiredMargin) -> Verdict {
 
 // Rounds down, so that 4.999 doesn't meet a factor of 5.
 pub fn margin_at(sweep: Sweep, point: Point) -> Margin {
+  claim is_margin(result, point.negative_resistance_mohm, sweep.crystal)
+
   Margin.units(100 * point.negative_resistance_mohm / sweep.crystal.motional_resistance_mohm)
+}
+
+// The margin is the negative resistance over the motional resistance, to the hundredth at or below.
+spec fn is_margin(margin: Margin, negative_resistance_mohm: Int, crystal: Crystal) -> Bool {
+  margin.units * crystal.motional_resistance_mohm
+    <= 100 * negative_resistance_mohm
+    < (margin.units + 1) * crystal.motional_resistance_mohm
 }

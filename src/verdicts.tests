@@ -1,4 +1,4 @@
-import ./datasheets { Amplifier, Crystal }
+import ./datasheets { Amplifier }
 import ./samples
 
 // The sample pair has 1,127,643 mΩ at the top of its band, and more everywhere else.
