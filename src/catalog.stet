@@ -69,6 +69,12 @@ fn enter<T: Json + Copy + Equal + Owned>(
   part: Str,
   values: T,
 ) -> Response {
+  // The part's datasheet has the values that were entered, and no other part's is touched.
+  claim catalog.get(part) is some(stored) and stored.values == values
+  claim every other: Text {
+    other == part or catalog.get(other) == (old catalog).get(other)
+  }
+
   current = catalog.get(part)
   sheet = datasheets.revised(current, values)
   if current != sheet { catalog.put(part, sheet) }

@@ -47,6 +47,12 @@ pub Datasheet<T: Json> is Json
 // Returns the datasheet that follows `current` when an engineer enters `values`. Entering the same
 // values again isn't a revision, so a client can safely repeat a request.
 pub fn revised<T: Copy + Equal>(current: Datasheet<T>?, take values: T) -> Datasheet<T> {
+  claim result.values == old values
+  claim result.revision == match current {
+    none => 1
+    some(was) => if was.values == old values { was.revision } else { was.revision + 1 }
+  }
+
   was = current else return Datasheet { revision: 1, values }
   if was.values == values { was } else { Datasheet { revision: was.revision + 1, values } }
 }

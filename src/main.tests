@@ -3,7 +3,9 @@ import json
 import tasks
 import server/access_test { Customer }
 import server/request_search
-import server/scenarios { Checkpoint, Reply, anonymous, checkpoint, day, power_loss, start, wait }
+import server/scenarios {
+  Checkpoint, Reply, anonymous, checkpoint, day, power_loss, set_disk_fault, start, wait,
+}
 import ./engineer { put_amplifier, put_crystal, rows_of }
 import ./samples
 
@@ -193,6 +195,64 @@ test "whatever fails, an acknowledged revision is kept, and the report follows w
       == if revision == 2 { "2.81" } else { "28.19" }
 
     expect put_crystal("X1", samples.crystal_with_resistance(400)).int_at("revision") == 2
+  })
+}
+
+test "whatever fails, an amplifier's acknowledged revision is kept too, and the report follows" {
+  with_sample_pair(() => {
+    _ = anonymous().get("/pairs/X1/U1")
+    reply = simulate(() => put_amplifier("U1", samples.amplifier_with_swing(3_000)))
+
+    stored = anonymous().get("/amplifiers/U1")
+    revision = stored.int_at("revision")
+    if reply.end is :status(200) { expect revision == 2 }
+    expect (
+      revision,
+      stored.int_at("values.swing_mv"),
+      anonymous().get("/pairs/X1/U1").int_at("drive_uw"),
+    ) == if revision == 2 { (2, 3_000, 182) } else { (1, 600, 8) }
+
+    // A failed sync mustn't spoil what's saved after it.
+    expect put_amplifier("U1", samples.amplifier_with_swing(700)).int_at("revision") == revision + 1
+    power_loss()
+    start([])
+    latest = anonymous().get("/amplifiers/U1")
+    expect latest.int_at("revision") == revision + 1 and latest.int_at("values.swing_mv") == 700
+  })
+}
+
+// The second of two equal requests changes nothing, but its reply still says that they're saved.
+test "whatever fails, no number that racing engineers are given stands for other values" {
+  with_sample_pair(() => {
+    swings = [700, 700, 800]
+    replies = simulate(() => {
+      tasks.map(swings, swing => put_amplifier("U1", samples.amplifier_with_swing(swing)))
+    })
+
+    power_loss()
+    start([])
+    stored = anonymous().get("/amplifiers/U1")
+    var swing_of = Map.of_pairs([(1, 600)])
+    for reply in replies.filter(reply => reply.end is :status(200)) + [stored] {
+      revision = reply.int_at("revision")
+      swing = reply.int_at("values.swing_mv")
+      expect revision <= stored.int_at("revision")
+      expect swing_of.get_or_insert(revision, swing) == swing
+    }
+  })
+}
+
+test "on a full disk, a revision to either kind is refused, and takes no number" {
+  with_sample_pair(() => {
+    before = anonymous().get("/pairs/X1/U1").body
+    set_disk_fault(:full)
+    expect put_crystal("X1", samples.crystal_with_resistance(400)).status() == 507
+    expect put_amplifier("U1", samples.amplifier_with_swing(3_000)).status() == 507
+    expect anonymous().get("/pairs/X1/U1").body == before
+
+    set_disk_fault(:ok)
+    expect put_crystal("X1", samples.crystal_with_resistance(50)).int_at("revision") == 2
+    expect put_amplifier("U1", samples.amplifier_with_swing(700)).int_at("revision") == 2
   })
 }
 
