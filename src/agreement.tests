@@ -1,0 +1,185 @@
+// Draws datasheets and revisions, and compares the report, the sheet and the comparison with one
+// plain model. The model takes only the two formulas from the program, which circuit.tests checks.
+import json
+import server/scenarios { anonymous, power_loss, start }
+import ./circuit
+import ./datasheets { Amplifier, Band, Crystal, Datasheet }
+import ./engineer { put_amplifier, put_crystal, rows_of }
+import ./main
+import ./samples
+
+with scenarios
+
+// A crystal and an amplifier may have the same part number, and each of these names one of both.
+type Part = b | a
+
+type Step = crystal(Part, Crystal) | amplifier(Part, Amplifier) | power_loss
+
+data Model {
+  crystals: Map<Part, Datasheet<Crystal>> = Map(),
+  amplifiers: Map<Part, Datasheet<Amplifier>> = Map(),
+}
+
+fn enter<T: Copy + Equal + Owned>(edit catalog: Map<Part, Datasheet<T>>, part: Part, values: T) {
+  edit sheet = catalog.get_or_insert(part, Datasheet { revision: 1, values })
+  if sheet.values != values { sheet = Datasheet { revision: sheet.revision + 1, values } }
+}
+
+fn Model.take_step(edit self, step: Step) {
+  match step {
+    :crystal(part, values) => {
+      enter(edit @crystals, part, values)
+      expect put_crystal(part.name, values).int_at("revision") == @crystals[part].revision
+    }
+    :amplifier(part, values) => {
+      enter(edit @amplifiers, part, values)
+      expect put_amplifier(part.name, values).int_at("revision") == @amplifiers[part].revision
+    }
+    :power_loss => {
+      power_loss()
+      start([])
+    }
+  }
+}
+
+// A margin is in hundredths here.
+data Figures { hz: Int, resistance: Int, margin: Int, drive: Int }
+
+fn figures_of(crystal: Crystal, amplifier: Amplifier) -> List<Figures> {
+  width = crystal.band.high_hz - crystal.band.low_hz
+  List.filled_by(min(width + 1, 201), i => {
+    hz = crystal.band.low_hz + if width < 200 { i } else { width * i / 200 }
+    resistance = circuit.negative_resistance_mohm(crystal, amplifier, hz)
+    margin = 100 * resistance / crystal.motional_resistance_mohm
+    Figures { hz, resistance, margin, drive: circuit.drive_uw(crystal, amplifier, hz) }
+  })
+}
+
+fn hundredths(n: Int) -> Text { "{n / 100}.{(n % 100).zero_pad(2)}" }
+
+fn Model.expect_sheet(self, x: Part, u: Part) {
+  (crystal, amplifier) = (@crystals[x], @amplifiers[u])
+  sheet = anonymous().get("/pairs/{x.name}/{u.name}/sweep.csv")
+  expect sheet.body.lines()[1..].map(line => Text(line))
+    == figures_of(crystal.values, amplifier.values)
+      .map(at => "{at.hz},{at.resistance},{hundredths(at.margin)},{at.drive}")
+  expect sheet.header("content-disposition")
+    .contains("\"{x.name}-r{crystal.revision}_{u.name}-r{amplifier.revision}.csv\"")
+}
+
+// Checks a pair's report, and its row of the comparison.
+fn Model.expect_verdict(self, x: Part, u: Part, required: Int, row: [Text]) {
+  (crystal, amplifier) = (@crystals[x], @amplifiers[u])
+  figures = figures_of(crystal.values, amplifier.values)
+  resistance = figures.map(at => at.resistance).sorted()[0]
+  margin = figures.map(at => at.margin).sorted()[0]
+  drive = figures.map(at => at.drive).sorted().reversed()[0]
+  max_drive = crystal.values.max_drive_uw
+  starts = figures.all(at => at.margin >= required)
+  is_gentle = figures.all(at => at.drive <= max_drive)
+  leg = 2 * crystal.values.load_capacitance_ff
+
+  report = anonymous().get("/pairs/{x.name}/{u.name}?required_margin={hundredths(required)}")
+  for (field, value) in [
+    ("crystal", "\"{x.name}\""),
+    ("crystal_revision", "{crystal.revision}"),
+    ("amplifier", "\"{u.name}\""),
+    ("amplifier_revision", "{amplifier.revision}"),
+    ("passes", "{starts and is_gentle}"),
+    ("meets_margin", "{starts}"),
+    ("within_drive", "{is_gentle}"),
+    ("negative_resistance_mohm", "{resistance}"),
+    ("margin", hundredths(margin)),
+    ("required_margin", hundredths(required)),
+    ("drive_uw", "{drive}"),
+    ("max_drive_uw", "{max_drive}"),
+    ("input_capacitor_ff", "{max(leg - amplifier.values.input_capacitance_ff, 0)}"),
+    ("output_capacitor_ff", "{max(leg - amplifier.values.output_capacitance_ff, 0)}"),
+  ] {
+    expect (field, report.json_at(field)) == (field, value)
+  }
+
+  expect row[..5] == [
+    "{x.name} rev {crystal.revision}",
+    "{u.name} rev {amplifier.revision}",
+    "{(resistance / 1_000).with_commas()}.{(resistance % 1_000).zero_pad(3)} Ω",
+    hundredths(margin),
+    "{drive} of {max_drive} µW",
+  ]
+  expect (row[5] == "Passes") == (starts and is_gentle)
+  expect row[5].contains("low margin") != starts and row[5].contains("overdriven") != is_gentle
+}
+
+fn Model.expect_served(self, required: Int) {
+  for part in Part.all {
+    crystal = anonymous().get("/crystals/{part.name}")
+    expect json.decode<Datasheet<Crystal>>(crystal.body) == @crystals[part]
+    amplifier = anonymous().get("/amplifiers/{part.name}")
+    expect json.decode<Datasheet<Amplifier>>(amplifier.body) == @amplifiers[part]
+  }
+
+  // The parts aren't in the store's order, and one is named twice.
+  selection = "crystal=b&crystal=a&crystal=b&amplifier=b&amplifier=a"
+  page = anonymous().get("/compare?{selection}&required_margin={hundredths(required)}")
+  expect page.body.contains("needs a margin of {hundredths(required)}.")
+  rows = rows_of(page)
+  expect rows.size == 6 and rows[4..] == rows[..2]
+  for i, x in Part.all {
+    for j, u in Part.all {
+      @expect_verdict(x, u, required, rows[2 * i + j])
+      @expect_sheet(x, u)
+    }
+  }
+}
+
+// Enters the parts and takes the steps, and checks all that's served before and after each step.
+fn expect_agreement(
+  crystals: [Crystal; 2],
+  amplifiers: [Amplifier; 2],
+  steps: [Step],
+  required: Int,
+) {
+  scenarios.run(main.main, () => {
+    var model = Model {}
+    for i, part in Part.all {
+      model.take_step(:crystal(part, crystals[i]))
+      model.take_step(:amplifier(part, amplifiers[i]))
+    }
+
+    model.expect_served(required)
+    for step in steps {
+      model.take_step(step)
+      model.expect_served(required)
+    }
+  })
+}
+
+type Steps = List<Step> where it.size <= 3
+type Required = Int where it >= 100
+
+test "reports, sheets and comparisons follow any datasheets through their revisions" (
+  crystals: [Crystal; 2],
+  amplifiers: [Amplifier; 2],
+  steps: Steps,
+  required: Required,
+) {
+  set_time_limit(120s)
+  expect_agreement(crystals, amplifiers, steps, required)
+}
+
+// Few drawn pairs are near their limits. Over this wide band, a's pairs meet the margin at the
+// bottom and not at the top, and the stronger swing overdrives it only higher up.
+test "they agree on pairs that pass in just part of their band, and on values that come back" {
+  wide = Crystal { ..samples.crystal(), band: Band { low_hz: 8_000_001, high_hz: 48_000_000 } }
+  expect_agreement(
+    [samples.crystal(), wide],
+    [samples.amplifier(), samples.amplifier_with_swing(3_000)],
+    [
+      :crystal(:b, samples.crystal_with_resistance(400)),
+      :crystal(:b, samples.crystal()),
+      :amplifier(:a, samples.amplifier_with_swing(3_000)),
+      :amplifier(:a, Amplifier { ..samples.amplifier(), input_capacitance_ff: 20_000 }),
+    ],
+    2_819,
+  )
+}
