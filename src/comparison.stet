@@ -61,6 +61,9 @@ fn compare(_: Anyone, selection: Selection) -> Response {
   // Nothing waits between the last look at the store and the response.
   claim never uses tasks except [answers.for_pairs]
 
+  // Each row is judged by the factor that was asked for.
+  claim before verdicts.judge(_, required) { required == selection.required_margin }
+
   selection.check_size()
   rows = answers.for_pairs(selection.crystal, selection.amplifier)
     .map(answer => row(answer, selection.required_margin))

@@ -31,6 +31,18 @@ fn show(_: Anyone, crystal: PartNumber, amplifier: PartNumber, criteria: Criteri
   // Nothing waits between the last look at the store and the response.
   claim never uses tasks except [answers.for_pairs]
 
+  // The report has the revisions and the verdict of the pair that was asked for, by the factor that
+  // was asked for.
+  claim if succeeds { http.json_of called }
+  claim before http.json_of<Report>(_, sent) {
+    last answers.for_pair(crystal, amplifier) returned current
+      and sent.crystal == current.pair.crystal_part
+      and sent.crystal_revision == current.pair.crystal.revision
+      and sent.amplifier == current.pair.amplifier_part
+      and sent.amplifier_revision == current.pair.amplifier.revision
+      and sent.verdict.value == verdicts.judge(current.sweep, criteria.required_margin)
+  }
+
   answer = answers.for_pair(crystal, amplifier)
   pair = answer.pair
   report = Report {
