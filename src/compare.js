@@ -13,7 +13,9 @@ async function refresh() {
     if (!response.ok) throw new Error(`status ${response.status}`);
     const fresh = new DOMParser().parseFromString(await response.text(), "text/html");
     if (turn !== latest) return;
-    document.querySelector("table").replaceWith(fresh.querySelector("table"));
+    const table = fresh.querySelector("table");
+    if (!table) throw new Error("not a comparison");  // such as a proxy's sign-in page
+    document.querySelector("table").replaceWith(table);
     notice.textContent = "Up to date.";
   } catch {
     if (turn !== latest) return;

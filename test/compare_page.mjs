@@ -1,0 +1,263 @@
+// Runs the comparison page's script, as the built server sends it, on the server's own pages. The
+// browser is a stand-in, in which a test decides when each reply, event and timer arrives.
+import assert from "node:assert/strict";
+import { spawn } from "node:child_process";
+import { once } from "node:events";
+import { setImmediate as settle } from "node:timers/promises";
+import vm from "node:vm";
+
+const origin = process.env.URL;
+const query = "?crystal=X1&amplifier=U1&required_margin=10";
+const address = `${origin}/compare${query}`;
+
+async function get(url) {
+  const response = await fetch(url);
+  assert.equal(response.status, 200, String(url));
+  return response.text();
+}
+
+async function put(path, values) {
+  const headers = { "content-type": "application/json" };
+  const response = await fetch(origin + path, { method: "PUT", headers, body: JSON.stringify(values) });
+  assert.ok(response.ok, path);
+  return (await response.json()).revision;
+}
+
+let crystalOhms = 40;
+
+// Returns the words by which a page names the new revision.
+async function reviseCrystal() {
+  const revision = await put("/crystals/X1", {
+    band: { low_hz: 15_998_400, high_hz: 16_001_600 },
+    motional_resistance_mohm: 1_000 * crystalOhms++,
+    shunt_capacitance_ff: 2_000,
+    load_capacitance_ff: 8_000,
+    max_drive_uw: 100,
+  });
+  return `X1 rev ${revision}`;
+}
+
+// It has only what the script uses, so anything else throws.
+class Document {
+  constructor(html) {
+    this.html = html;
+    this.notice = { textContent: "" };
+  }
+
+  getElementById(id) {
+    return this.html.includes(`<p id="${id}"`) ? this.notice : null;
+  }
+
+  querySelector(tag) {
+    const [html] = this.html.match(new RegExp(`<${tag}>.*</${tag}>`, "s")) ?? [];
+    if (!html) return null;
+
+    // As in a browser, what isn't an element is put in as text.
+    const replaceWith = (other) => (this.html = this.html.replace(html, () => other?.html ?? `${other}`));
+    return { html, replaceWith };
+  }
+}
+
+class Tab {
+  requests = [];
+  streams = [];
+  timers = [];
+
+  static async open() {
+    const tab = new Tab();
+    tab.document = new Document(await get(address));
+    const [, source] = tab.document.html.match(/<script type="module" src="(.*?)">/);
+    vm.runInNewContext(`"use strict";${await get(origin + source)}`, {
+      document: tab.document,
+      location: new URL(address),
+      fetch: (url) => new Promise((resolve, reject) => tab.requests.push({ url, resolve, reject })),
+      setTimeout: (action, delay) => tab.timers.push({ action, delay }),
+      DOMParser: class {
+        parseFromString(html, type) {
+          assert.equal(type, "text/html");
+          return new Document(html);
+        }
+      },
+      EventSource: class extends EventTarget {
+        constructor(url) {
+          super();
+          this.url = new URL(url, address);
+          tab.streams.push(this);
+        }
+
+        close() {
+          tab.streams = tab.streams.filter((stream) => stream !== this);
+        }
+      },
+    });
+    return tab;
+  }
+
+  hear(event) {
+    assert.equal(this.streams.length, 1, "one stream is open");
+    this.streams[0].dispatchEvent(new Event(event));
+  }
+
+  // Has the server answer the script's one new request now, and returns a function that delivers
+  // that reply. The headers arrive at once, since a body can be late by itself.
+  async answerLater() {
+    const { url, resolve } = this.takeRequest();
+    const page = await get(new URL(url, address));
+    let deliver;
+    resolve({ ok: true, status: 200, text: () => new Promise((done) => (deliver = done)) });
+    await settle();
+    return () => (deliver(page), settle());
+  }
+
+  async answer() {
+    await (await this.answerLater())();
+  }
+
+  takeRequest() {
+    assert.equal(this.requests.length, 1, "one request is waiting");
+    return this.requests.pop();
+  }
+
+  runTimers() {
+    for (const { action, delay } of this.timers.splice(0)) {
+      assert.equal(delay, 2_000);
+      action();
+    }
+  }
+
+  shows(crystal, notice) {
+    assert.deepEqual(this.document.html.match(/X1 rev \d+/g), [crystal]);
+    assert.match(this.document.notice.textContent, notice);
+  }
+}
+
+const UP_TO_DATE = /^Up to date\.$/;
+const UPDATING = /^Updating…$/;
+const OUT_OF_DATE = /may be out of date/;
+
+const failures = {
+  "no connection": ({ reject }) => reject(new TypeError("failed to fetch")),
+  "a 503": ({ resolve }) => resolve({ ok: false, status: 503, text: async () => "<table></table>" }),
+  "a proxy's sign-in page": ({ resolve }) => resolve({ ok: true, status: 200, text: async () => "<p>Sign in</p>" }),
+};
+
+// Each begins with a tab that has just loaded the revision `first`.
+const tests = {
+  async "the server's own events bring each revision to the page"(tab, first) {
+    assert.equal(tab.streams[0].url.search, query);
+    const events = (await fetch(tab.streams[0].url)).body.pipeThrough(new TextDecoderStream()).getReader();
+    let unread = "";
+    async function passOnEvent() {
+      const event = /^event: ?(.*)\n(?:.+\n)*?data.*\n(?:.+\n)*\n/m;
+      while (!event.test(unread)) {
+        const { value, done } = await events.read();
+        assert.ok(!done, "the stream stays open");
+        unread += value;
+      }
+      tab.hear(unread.match(event)[1]);
+      unread = unread.replace(event, "");
+      await tab.answer();
+    }
+
+    await passOnEvent();
+    tab.shows(first, UP_TO_DATE);
+    for (let round = 0; round < 2; round++) {
+      const revised = await reviseCrystal();
+      await passOnEvent();
+      tab.shows(revised, UP_TO_DATE);
+      assert.equal(tab.document.html, await get(address));
+    }
+    await events.cancel();
+  },
+
+  async "a slow reply doesn't bring back an older revision"(tab) {
+    tab.hear("changed");
+    const deliverOlder = await tab.answerLater();
+    const revised = await reviseCrystal();
+    tab.hear("changed");
+    await tab.answer();
+    await deliverOlder();
+    tab.shows(revised, UP_TO_DATE);
+  },
+
+  async "a reply that a revision overtook isn't shown, or called up to date"(tab, first) {
+    await reviseCrystal();
+    tab.hear("changed");
+    const deliverOlder = await tab.answerLater();
+    const revised = await reviseCrystal();
+    tab.hear("changed");
+    await deliverOlder();
+    tab.shows(first, UPDATING);
+    await tab.answer();
+    tab.shows(revised, UP_TO_DATE);
+  },
+
+  async "a refresh that fails says so, and is tried until it works"(tab, first) {
+    const revised = await reviseCrystal();
+    tab.hear("changed");
+    for (const fail of Object.values(failures)) {
+      fail(tab.takeRequest());
+      await settle();
+      tab.shows(first, OUT_OF_DATE);
+      tab.runTimers();
+    }
+    await tab.answer();
+    tab.shows(revised, UP_TO_DATE);
+  },
+
+  async "a failure is forgotten once a later refresh has worked"(tab, first) {
+    tab.hear("changed");
+    failures["a 503"](tab.takeRequest());
+    await settle();
+    tab.hear("changed");
+    const slow = tab.takeRequest();
+    tab.hear("changed");
+    await tab.answer();
+
+    failures["no connection"](slow);
+    await settle();
+    tab.runTimers();
+    tab.shows(first, UP_TO_DATE);
+    assert.deepEqual(tab.requests, []);
+  },
+
+  async "a page whose stream is lost or refused says so, until it has caught up"(tab, first) {
+    tab.hear("changed");
+    const deliver = await tab.answerLater();
+    const revised = await reviseCrystal();
+    tab.hear("error");
+    await deliver();
+    tab.shows(first, OUT_OF_DATE);
+
+    tab.runTimers();
+    tab.hear("error");
+    tab.runTimers();
+    tab.shows(first, OUT_OF_DATE);
+
+    tab.hear("changed");
+    await tab.answer();
+    tab.shows(revised, UP_TO_DATE);
+  },
+};
+
+const server = spawn(process.env.PROGRAM, { stdio: ["ignore", "pipe", "ignore"], timeout: 60_000 });
+const exited = once(server, "exit");
+try {
+  const [greeting] = await once(server.stdout, "data");
+  assert.match(String(greeting), /^ready/);
+  await put("/amplifiers/U1", {
+    transconductance_na_per_v: 5_000_000,
+    input_capacitance_ff: 5_000,
+    output_capacitance_ff: 4_000,
+    swing_mv: 600,
+  });
+
+  for (const [name, test] of Object.entries(tests)) {
+    console.log(name);
+    const first = await reviseCrystal();
+    await test(await Tab.open(), first);
+  }
+} finally {
+  server.kill();
+  await exited;
+}
