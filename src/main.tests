@@ -370,6 +370,30 @@ test "an open comparison hears of each revision to its own parts, and of nothing
   })
 }
 
+test "an address with 100 comparisons open is refused another stream until one closes" {
+  scenarios.run(main, settings: ["STET_BEHIND_PROXY=http", "HOSTS=127.0.0.1"], () => {
+    for part in ["X1", "X2"] { _ = put_crystal(part, samples.crystal()) }
+    _ = put_amplifier("U1", samples.amplifier())
+    office = anonymous().with_header("x-forwarded-for", "192.0.2.1")
+    lab = anonymous().with_header("x-forwarded-for", "198.51.100.1")
+
+    open = List.filled_by(100, _ => office.stream("/compare/events?crystal=X1&amplifier=U1"))
+    expect open.all(live => live.next(2s).contains("changed"))
+
+    another = "/compare/events?crystal=X2&amplifier=U1"
+    expect office.stream(another).response.status() == 429
+    expect office.get("/compare?crystal=X2&amplifier=U1").status() == 200
+    expect lab.stream(another).next(2s).contains("changed")
+
+    _ = put_crystal("X1", samples.crystal_with_resistance(400))
+    expect open.all(live => live.next(2s).contains("changed"))
+
+    open[0].close()
+    wait(1s)
+    expect office.stream(another).next(2s).contains("changed")
+  })
+}
+
 fn set_up_bench(name: Str) -> Customer {
   _ = put_crystal(name, samples.crystal())
   _ = put_amplifier(name, samples.amplifier())
