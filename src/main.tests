@@ -370,6 +370,22 @@ test "an open comparison hears of each revision to its own parts, and of nothing
   })
 }
 
+test "a comparison of several pairs hears of a revision to any of its parts" {
+  with_sample_pair(() => {
+    _ = put_crystal("X2", samples.crystal())
+    _ = put_amplifier("U2", samples.amplifier())
+    live = anonymous().stream("/compare/events?crystal=X1&crystal=X2&amplifier=U1&amplifier=U2")
+    expect live.next(2s).contains("changed")
+
+    for number in [1, 2] {
+      _ = put_crystal("X{number}", samples.crystal_with_resistance(400))
+      expect live.read_for(2s).count(event => event.contains("changed")) == 1
+      _ = put_amplifier("U{number}", samples.amplifier_with_swing(700))
+      expect live.read_for(2s).count(event => event.contains("changed")) == 1
+    }
+  })
+}
+
 test "an address with 100 comparisons open is refused another stream until one closes" {
   scenarios.run(main, settings: ["STET_BEHIND_PROXY=http", "HOSTS=127.0.0.1"], () => {
     for part in ["X1", "X2"] { _ = put_crystal(part, samples.crystal()) }
