@@ -54,17 +54,28 @@ Negative resistance and margin are rounded down, and drive level is rounded up. 
 ## What's proved, and what isn't
 
 **Proved**
-- A sweep is judged to pass exactly when, at each of its points, the margin meets the required factor and the drive level is at or below the crystal's maximum. One whose negative resistance is under the motional resistance never passes. The verdict's figures are no better than any point's.
-- Every sweep frequency lies inside the crystal's band, the frequencies strictly increase, and they include both edges.
-- No route removes a datasheet, or changes its values without raising its revision by one.
+- A sweep is judged to pass exactly when, at each of its points, the margin meets the required factor and the drive level is at or below the crystal's maximum. One whose negative resistance is under the motional resistance never passes.
+- A verdict's negative resistance, margin and drive level are the worst in its sweep, and the factor and the maximum that it shows are the ones that it judged by.
+- Every sweep frequency lies inside the crystal's band, the frequencies strictly increase, and they include both edges. Each point has what the code for the two formulas gives for that crystal, amplifier and frequency.
+- A sweep was made from the crystal's and the amplifier's revisions that come with it. The cache's JSON loses nothing, and no two pairs of revisions have the same JSON for a key.
+- Answers are for the stored datasheets of the parts that were asked for, each crystal with each amplifier, in order, as one look at the store found them.
+- A report has the revisions and the verdict of the pair that was asked for. A report and a comparison are judged by the factor that was asked for.
+- Entering a datasheet puts those values under that part number, and changes no other of its kind. No route removes a datasheet, or changes its values without raising its revision by one.
+
+These proofs stop before the JSON, CSV or HTML of a response is written. They take it that the store, the cache and the server work as their authors say, and they don't cover a request that panics.
 
 **Checked on every request**
-- After its sweeps, a request reads the datasheets again, and only uses answers that are for those revisions. It's proved that the function which hands out answers can't skip that check. A response that's already on its way when a revision commits isn't called back.
+- After its sweeps, a request reads the datasheets again, and only uses answers that are for those revisions. It's proved that no route can reach the formulas or the cache without that check, that each verdict and margin is on a sweep that the same request checked, and that the report, the sheet and the comparison don't sleep or wait for a task afterward. A response that's already being written or sent when a revision commits isn't called back.
+- A sweep that's read from the cache is refused unless it records the values of both datasheets that come with it.
 
 **Only tested**
-- The formulas, against calculations by hand and a separate model of the network.
-- That reports, sheets and pages show what was worked out, and that an open comparison is told of each revision.
-- That sweeps are reused, and that an acknowledged revision survives a crash, a power loss or a full disk.
+- The formulas, against calculations by hand and a separate model of the network, and that the points are evenly spaced.
+- That reports, sheets and comparisons show what was worked out. All three are compared with one plain model, on drawn datasheets and revisions, and each is raced against revisions of both kinds.
+- That sweeps are reused, and that an acknowledged revision of either kind survives a crash, a power loss or a full disk.
+- That an open comparison is told of each revision, and the limit on how many can be open.
+- The script that refreshes a comparison, src/compare.js, with slow replies, failures and a lost stream. It runs in Node.js against the built server, with a stand-in for the browser. That test is skipped unless there's a `nodejs` command, or `NODEJS` names another.
 
 **Not tested**
-- The script that refreshes the comparison page, src/compare.js, hasn't been run in a browser.
+- The pages and their script haven't been run in a real browser.
+
+To run all the checks, use `stet prove --thorough` and then `stet test --thorough --scripts`.
