@@ -60,9 +60,9 @@ Negative resistance and margin are rounded down, and drive level is rounded up. 
 - A sweep was made from the crystal's and the amplifier's revisions that come with it. The cache's JSON loses nothing, and no two pairs of revisions have the same JSON for a key.
 - Answers are for the stored datasheets of the parts that were asked for, each crystal with each amplifier, in order, as one look at the store found them.
 - A report has the revisions and the verdict of the pair that was asked for. A report and a comparison are judged by the factor that was asked for.
-- Entering a datasheet puts those values under that part number, and changes no other of its kind. No route removes a datasheet, or changes its values without raising its revision by one.
+- The function that enters a datasheet puts those values under that part number, and changes no other of its kind. No route removes a datasheet, or changes its values without raising its revision by one.
 
-These proofs stop before the JSON, CSV or HTML of a response is written. They take it that the store, the cache and the server work as their authors say, and they don't cover a request that panics.
+These proofs stop before the JSON, CSV or HTML of a response is written. That the sheet, the comparison and the `PUT` routes pass on the parts and values that a request gave is only tested. The proofs take it that the store, the cache and the server work as their authors say, and they don't cover a request that panics.
 
 **Checked on every request**
 - After its sweeps, a request reads the datasheets again, and only uses answers that are for those revisions. It's proved that no route can reach the formulas or the cache without that check, that each verdict and margin is on a sweep that the same request checked, and that the report, the sheet and the comparison don't sleep or wait for a task afterward. A response that's already being written or sent when a revision commits isn't called back.
