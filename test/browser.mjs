@@ -1,0 +1,194 @@
+// A simulated browser, whose tabs run src/compare.js against a simulated server and clock. As over
+// HTTP/1.1, its tabs share six connections, and any further call waits for one of those to close.
+import { readFileSync } from "node:fs";
+import { setImmediate as settle } from "node:timers/promises";
+import vm from "node:vm";
+
+const script = new vm.Script(`"use strict";${readFileSync(new URL("../src/compare.js", import.meta.url))}`);
+const address = "http://service/compare?crystal=X1&amplifier=U1";
+
+const CONNECTIONS = 6;
+const LATENCY = 50;
+const HEARTBEAT = 15_000;
+const CHANGED = "event: changed\ndata: 1\n\n";
+
+class Clock {
+  now = 0;
+  timers = new Set();
+
+  after(delay, action) {
+    const timer = { at: this.now + delay, action };
+    this.timers.add(timer);
+    return timer;
+  }
+
+  async wait(delay) {
+    let isOver = false;
+    this.after(delay, () => (isOver = true));
+    await settle();
+    while (!isOver) {
+      const next = [...this.timers].reduce((first, timer) => (timer.at < first.at ? timer : first));
+      this.timers.delete(next);
+      this.now = next.at;
+      next.action();
+      await settle();
+    }
+  }
+}
+
+// The server, and the way to it. A page's whole text is the revision that it was made from.
+class Service {
+  revision = 1;
+  calls = [];  // in order, so the first six are the ones that have connections
+
+  constructor(clock) {
+    this.clock = clock;
+  }
+
+  // `caller` has onText, onEnd and onError.
+  call(url, caller) {
+    const call = { ...caller, isStream: String(url).includes("/events") };
+    this.calls.push(call);
+    this.connect();
+    return call;
+  }
+
+  connect() {
+    for (const call of this.calls.slice(0, CONNECTIONS).filter((call) => !call.isSent)) {
+      call.isSent = true;
+      this.clock.after(LATENCY, () => this.answer(call));
+    }
+  }
+
+  answer(call) {
+    if (call.isStream) {
+      call.isWatching = true;
+      this.sendAndKeepAlive(call, `: open\nheartbeat: ${HEARTBEAT}\n\n${CHANGED}`);
+    } else if (this.send(call, `${this.revision}`)) {
+      this.close(call);
+      call.onEnd();
+    }
+  }
+
+  sendAndKeepAlive(call, text) {
+    if (this.send(call, text)) this.clock.after(HEARTBEAT, () => this.sendAndKeepAlive(call, ": ping\n\n"));
+  }
+
+  // Returns whether the text arrived.
+  send(call, text) {
+    if (!this.calls.includes(call)) return false;
+    call.onText(text);
+    return true;
+  }
+
+  close(call) {
+    this.calls = this.calls.filter((other) => other !== call);
+    this.connect();
+  }
+
+  revise() {
+    this.revision++;
+    for (const call of this.calls.filter((call) => call.isWatching)) this.send(call, CHANGED);
+  }
+
+  restart() {
+    for (const call of this.calls.splice(0)) call.onError(new TypeError("connection reset"));
+  }
+
+  fetch(url, { signal } = {}) {
+    return new Promise((resolve, reject) => {
+      let body;
+      const response = new Response(new ReadableStream({ start: (controller) => (body = controller) }));
+      const call = this.call(url, {
+        onText: (text) => (resolve(response), body.enqueue(new TextEncoder().encode(text))),
+        onEnd: () => body.close(),
+        onError: (error) => (reject(error), body.error(error)),
+      });
+      signal?.addEventListener("abort", () => (this.close(call), call.onError(signal.reason)));
+    });
+  }
+}
+
+class Tab {
+  notice = { textContent: "" };
+
+  constructor({ clock, service }, hidden) {
+    this.revision = service.revision;
+    this.document = Object.assign(new EventTarget(), {
+      hidden,
+      getElementById: () => this.notice,
+      querySelector: () => ({ replaceWith: (table) => (this.revision = Number(table)) }),
+    });
+
+    script.runInNewContext({
+      document: this.document,
+      location: new URL(address),
+      fetch: (url, options) => service.fetch(url, options),
+      setTimeout: (action, delay) => clock.after(delay, action),
+      clearTimeout: (timer) => clock.timers.delete(timer),
+      DOMParser: class {
+        parseFromString(page) {
+          return { querySelector: () => page };
+        }
+      },
+      EventSource: class extends EventTarget {
+        constructor(url) {
+          super();
+          this.call = service.call(url, {
+            onText: (text) => text.includes(CHANGED) && this.dispatchEvent(new Event("changed")),
+            onError: () => this.dispatchEvent(new Event("error")),
+          });
+        }
+
+        close() {
+          service.close(this.call);
+        }
+      },
+    });
+  }
+
+  // What someone who looks at it reads.
+  get shown() {
+    return `rev ${this.revision}: ${this.notice.textContent}`;
+  }
+
+  setHidden(hidden) {
+    if (this.document.hidden === hidden) return;
+    this.document.hidden = hidden;
+    this.document.dispatchEvent(new Event("visibilitychange"));
+  }
+}
+
+export class Browser {
+  clock = new Clock();
+  service = new Service(this.clock);
+  tabs = [];
+
+  get inView() {
+    return this.tabs.filter((tab) => !tab.document.hidden);
+  }
+
+  // The new tab has just loaded the current revision.
+  open({ hidden = false } = {}) {
+    const tab = new Tab(this, hidden);
+    this.tabs.push(tab);
+    return tab;
+  }
+
+  // Puts these tabs in view, side by side, and hides the rest.
+  show(...tabs) {
+    for (const tab of this.tabs) tab.setHidden(!tabs.includes(tab));
+  }
+
+  wait(seconds) {
+    return this.clock.wait(seconds * 1_000);
+  }
+
+  // Returns whether a link to the service, such as a sheet's, loads within a second.
+  async canFollowLink() {
+    let hasLoaded = false;
+    this.service.fetch("/").then(() => (hasLoaded = true), () => {});
+    await this.wait(1);
+    return hasLoaded;
+  }
+}
