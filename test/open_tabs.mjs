@@ -2,6 +2,54 @@
 import assert from "node:assert/strict";
 import { Browser } from "./browser.mjs";
 
+// The sixth connection is left for refreshes and links.
+const MAX_IN_VIEW = 5;
+
+// Returns a function that picks from a list, in the same way each time for one seed.
+function picker(seed) {
+  return (choices) => {
+    seed = (Math.imul(seed, 1_664_525) + 1_013_904_223) >>> 0;
+    return choices[Math.floor((seed / 2 ** 32) * choices.length)];
+  };
+}
+
+const everydaySteps = {
+  "open a tab": (browser) => browser.show(browser.open()),
+  "open one in the background": (browser) => browser.open({ hidden: true }),
+  "switch tabs": (browser, pick) => browser.show(pick(browser.tabs)),
+  "add a window": (browser, pick) => browser.show(pick(browser.tabs), ...browser.inView.slice(1 - MAX_IN_VIEW)),
+  "look away": (browser) => browser.show(),
+  "revise": (browser) => browser.service.revise(),
+  "restart the server": (browser) => browser.service.restart(),
+};
+
+// Takes drawn steps, some so close together that their calls overlap, and checks after every few.
+async function checkDrawnSessions(steps, check) {
+  for (let seed = 1; seed <= 100; seed++) {
+    const pick = picker(seed);
+    const browser = new Browser();
+    const taken = [];
+    browser.open();
+    for (let round = 0; round < 10; round++) {
+      for (let count = pick([1, 3, 8]); count > 0; count--) {
+        const [name, pause] = [pick(Object.keys(steps)), pick([0, 0.02, 0.07, 1, 2, 20])];
+        taken.push(`${name}, wait ${pause} s`);
+        steps[name](browser, pick);
+        await browser.wait(pause);
+      }
+
+      await check(browser).catch((cause) => {
+        throw new Error(`seed ${seed}, after:\n  ${taken.join("\n  ")}\n${cause.message}`);
+      });
+    }
+  }
+}
+
+async function expectCaughtUp(browser) {
+  for (const tab of browser.inView) assert.equal(tab.shown, `rev ${browser.service.revision}: Up to date.`);
+  assert.ok(await browser.canFollowLink(), "a link loads");
+}
+
 const tests = {
   async "with six comparisons open, the one in front gets a revision, and links still load"() {
     const browser = new Browser();
@@ -14,6 +62,13 @@ const tests = {
     await browser.wait(1);
     assert.equal(browser.tabs[5].shown, "rev 2: Up to date.");
     assert.ok(await browser.canFollowLink());
+  },
+
+  async "however many tabs are open, those in view catch up within seconds, and links still load"() {
+    await checkDrawnSessions(everydaySteps, async (browser) => {
+      await browser.wait(3);
+      await expectCaughtUp(browser);
+    });
   },
 };
 
