@@ -27,4 +27,5 @@
 - A comparison has 1 to 200 pairs.
 - One client address can have 100 comparisons refreshing at once, whichever parts they show. The next one's page loads, but its event stream gets 429. Everyone behind a proxy counts as one address, unless `STET_BEHIND_PROXY` is set.
 - An open comparison keeps its old figures until the new ones arrive, and says "Updating…" meanwhile. If a refresh fails, or its event stream is lost or refused, it says that its results may be out of date, and tries again every 2 seconds.
+- A comparison in a hidden tab doesn't refresh, and says that its results may be out of date. It catches up when it's shown again.
 - Reports, sheets and pages are sent as `no-store`, so that no browser or proxy keeps one past a revision.

@@ -24,17 +24,32 @@ async function refresh() {
   }
 }
 
+let events, retry;
+
+// A browser's tabs share six HTTP/1.1 connections to a server, and a stream keeps one. So only a
+// page that's in view has a stream, or six open tabs would leave no connection for a refresh.
 function listen() {
-  const events = new EventSource("/compare/events" + location.search);
+  if (document.hidden) return;
+  events = new EventSource("/compare/events" + location.search);
   events.addEventListener("changed", refresh);
 
   // A browser gives up for good after some errors, so this reconnects by itself.
   events.addEventListener("error", () => {
-    events.close();
-    latest++;
-    notice.textContent = "Not connected, so these results may be out of date.";
-    setTimeout(listen, 2000);
+    hangUp();
+    retry = setTimeout(listen, 2000);
   });
 }
+
+function hangUp() {
+  events?.close();
+  clearTimeout(retry);
+  latest++;
+  notice.textContent = "Not connected, so these results may be out of date.";
+}
+
+document.addEventListener("visibilitychange", () => {
+  hangUp();
+  listen();
+});
 
 listen();

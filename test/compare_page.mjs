@@ -38,8 +38,9 @@ async function reviseCrystal() {
 }
 
 // It has only what the script uses, so anything else throws.
-class Document {
+class Document extends EventTarget {
   constructor(html) {
+    super();
     this.html = html;
     this.notice = { textContent: "" };
   }
@@ -71,7 +72,11 @@ class Tab {
       document: tab.document,
       location: new URL(address),
       fetch: (url) => new Promise((resolve, reject) => tab.requests.push({ url, resolve, reject })),
-      setTimeout: (action, delay) => tab.timers.push({ action, delay }),
+      setTimeout(action, delay) {
+        tab.timers.push({ action, delay });
+        return tab.timers.at(-1);
+      },
+      clearTimeout: (timer) => (tab.timers = tab.timers.filter((other) => other !== timer)),
       DOMParser: class {
         parseFromString(html, type) {
           assert.equal(type, "text/html");
