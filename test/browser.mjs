@@ -39,6 +39,7 @@ class Clock {
 // The server, and the way to it. A page's whole text is the revision that it was made from.
 class Service {
   revision = 1;
+  isReachable = true;
   calls = [];  // in order, so the first six are the ones that have connections
 
   constructor(clock) {
@@ -56,6 +57,7 @@ class Service {
   connect() {
     for (const call of this.calls.slice(0, CONNECTIONS).filter((call) => !call.isSent)) {
       call.isSent = true;
+      call.isDead = !this.isReachable;
       this.clock.after(LATENCY, () => this.answer(call));
     }
   }
@@ -76,7 +78,7 @@ class Service {
 
   // Returns whether the text arrived.
   send(call, text) {
-    if (!this.calls.includes(call)) return false;
+    if (call.isDead || !this.calls.includes(call)) return false;
     call.onText(text);
     return true;
   }
@@ -93,6 +95,17 @@ class Service {
 
   restart() {
     for (const call of this.calls.splice(0)) call.onError(new TypeError("connection reset"));
+  }
+
+  // As when a VPN drops, nothing says so. The connections never work again, and nor do any that are
+  // made before the network is back.
+  loseNetwork() {
+    this.isReachable = false;
+    for (const call of this.calls) call.isDead = true;
+  }
+
+  regainNetwork() {
+    this.isReachable = true;
   }
 
   fetch(url, { signal } = {}) {

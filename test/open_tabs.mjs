@@ -70,6 +70,16 @@ const tests = {
       await expectCaughtUp(browser);
     });
   },
+
+  async "a page whose stream dies without a word stops saying that it's up to date"() {
+    const browser = new Browser();
+    const tab = browser.open();
+    await browser.wait(1);
+    browser.service.loseNetwork();
+    browser.service.revise();
+    await browser.wait(45);
+    assert.equal(tab.shown, "rev 1: Not connected, so these results may be out of date.");
+  },
 };
 
 let failed = 0;
