@@ -40,6 +40,7 @@ class Clock {
 class Service {
   revision = 1;
   isReachable = true;
+  callsMade = 0;
   calls = [];  // in order, so the first six are the ones that have connections
 
   constructor(clock) {
@@ -50,6 +51,7 @@ class Service {
   call(url, caller) {
     const call = { ...caller, isStream: String(url).includes("/events") };
     this.calls.push(call);
+    this.callsMade++;
     this.connect();
     return call;
   }
@@ -94,7 +96,9 @@ class Service {
   }
 
   restart() {
-    for (const call of this.calls.splice(0)) call.onError(new TypeError("connection reset"));
+    const reset = this.calls.filter((call) => call.isSent && !call.isDead);
+    for (const call of reset) this.close(call);
+    for (const call of reset) call.onError(new TypeError("connection reset"));
   }
 
   // As when a VPN drops, nothing says so. The connections never work again, and nor do any that are
@@ -106,6 +110,12 @@ class Service {
 
   regainNetwork() {
     this.isReachable = true;
+  }
+
+  // This may be a refresh's, while its page's stream stays alive.
+  loseNewestConnection() {
+    const call = this.calls.findLast((call) => call.isSent);
+    if (call) call.isDead = true;
   }
 
   fetch(url, { signal } = {}) {

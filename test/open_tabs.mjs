@@ -23,6 +23,12 @@ const everydaySteps = {
   "restart the server": (browser) => browser.service.restart(),
 };
 
+const networkSteps = {
+  "lose the network": (browser) => browser.service.loseNetwork(),
+  "regain the network": (browser) => browser.service.regainNetwork(),
+  "lose the newest connection": (browser) => browser.service.loseNewestConnection(),
+};
+
 // Takes drawn steps, some so close together that their calls overlap, and checks after every few.
 async function checkDrawnSessions(steps, check) {
   for (let seed = 1; seed <= 100; seed++) {
@@ -79,6 +85,31 @@ const tests = {
     browser.service.revise();
     await browser.wait(45);
     assert.equal(tab.shown, "rev 1: Not connected, so these results may be out of date.");
+  },
+
+  async "whichever connections die, a page in view is current or warns, and then recovers"() {
+    await checkDrawnSessions({ ...everydaySteps, ...networkSteps }, async (browser) => {
+      // Three pings are overdue after 45 s. The warning has to last, and not just flash up.
+      await browser.wait(45);
+      for (let look = 0; look < 5; look++) {
+        await browser.wait(3);
+        for (const tab of browser.inView.filter((tab) => tab.revision !== browser.service.revision)) {
+          assert.match(tab.shown, /may be out of date/);
+        }
+      }
+
+      browser.service.regainNetwork();
+      await browser.wait(48);
+      await expectCaughtUp(browser);
+    });
+  },
+
+  async "a page whose stream is quiet but alive is left alone"() {
+    const browser = new Browser();
+    browser.open();
+    await browser.wait(600);
+    assert.equal(browser.service.callsMade, 2, "it made one stream and one refresh");
+    await expectCaughtUp(browser);
   },
 };
 
