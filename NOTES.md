@@ -26,6 +26,6 @@
 - A required factor is at least 1, and has at most two decimal places.
 - A comparison has 1 to 200 pairs.
 - One client address can have 100 comparisons refreshing at once, whichever parts they show. The next one's page loads, but its event stream gets 429. Everyone behind a proxy counts as one address, unless `STET_BEHIND_PROXY` is set.
-- An open comparison keeps its old figures until the new ones arrive, and says "Updating…" meanwhile. If a refresh fails, or its event stream is lost or refused, it says that its results may be out of date, and tries again every 2 seconds.
+- An open comparison keeps its old figures until the new ones arrive, and says "Updating…" meanwhile. If a refresh fails, or its event stream is lost or refused, it says that its results may be out of date, and tries again after 2 seconds, for as long as it takes. A refresh that takes 45 seconds has failed, and a stream that's silent for that long is lost.
 - A comparison in a hidden tab doesn't refresh, and says that its results may be out of date. It catches up when it's shown again.
 - Reports, sheets and pages are sent as `no-store`, so that no browser or proxy keeps one past a revision.

@@ -2,14 +2,17 @@
 // one of the page's datasheets is revised.
 const notice = document.getElementById("notice");
 
+// A connection can die without an error. The server pings a quiet stream every 15 s, and gives a
+// request 30 s, so one that's silent for this long is taken to be dead.
+const patience = 45_000;
+
 // Only the latest refresh may change the page, so a slow reply can't bring back an older revision.
 let latest = 0;
 
 async function refresh() {
   const turn = ++latest;
-  notice.textContent = "Updating…";
   try {
-    const response = await fetch(location.href);
+    const response = await fetch(location.href, { signal: AbortSignal.timeout(patience) });
     if (!response.ok) throw new Error(`status ${response.status}`);
     const fresh = new DOMParser().parseFromString(await response.text(), "text/html");
     if (turn !== latest) return;
@@ -24,25 +27,50 @@ async function refresh() {
   }
 }
 
-let events, retry;
+// The open stream's controller, and the timer that gives up on it or opens the next.
+let stream, timer;
 
 // A browser's tabs share six HTTP/1.1 connections to a server, and a stream keeps one. So only a
 // page that's in view has a stream, or six open tabs would leave no connection for a refresh.
 function listen() {
   if (document.hidden) return;
-  events = new EventSource("/compare/events" + location.search);
-  events.addEventListener("changed", refresh);
+  stream = new AbortController();
+  const { signal } = stream;
+  const onEnd = () => signal.aborted || reconnect();
+  readEvents(signal).then(onEnd, onEnd);
+}
 
-  // A browser gives up for good after some errors, so this reconnects by itself.
-  events.addEventListener("error", () => {
-    hangUp();
-    retry = setTimeout(listen, 2000);
-  });
+// This doesn't use an EventSource, since that hides the pings.
+async function readEvents(signal) {
+  expectMore();
+  const response = await fetch("/compare/events" + location.search, { signal });
+  if (!response.ok) throw new Error(`status ${response.status}`);
+  const reader = response.body.getReader();
+  let unfinished = "";
+  for (let piece = await reader.read(); !piece.done; piece = await reader.read()) {
+    expectMore();
+    const lines = (unfinished + new TextDecoder().decode(piece.value)).split("\n");
+    unfinished = lines.pop();
+    if (lines.includes("event: changed")) {
+      notice.textContent = "Updating…";
+      refresh();
+    }
+  }
+}
+
+function expectMore() {
+  clearTimeout(timer);
+  timer = setTimeout(reconnect, patience);
+}
+
+function reconnect() {
+  hangUp();
+  timer = setTimeout(listen, 2000);
 }
 
 function hangUp() {
-  events?.close();
-  clearTimeout(retry);
+  stream?.abort();
+  clearTimeout(timer);
   latest++;
   notice.textContent = "Not connected, so these results may be out of date.";
 }

@@ -149,22 +149,18 @@ class Tab {
       fetch: (url, options) => service.fetch(url, options),
       setTimeout: (action, delay) => clock.after(delay, action),
       clearTimeout: (timer) => clock.timers.delete(timer),
+      AbortController,
+      AbortSignal: {
+        timeout(delay) {
+          const controller = new AbortController();
+          clock.after(delay, () => controller.abort());
+          return controller.signal;
+        },
+      },
+      TextDecoder,
       DOMParser: class {
         parseFromString(page) {
           return { querySelector: () => page };
-        }
-      },
-      EventSource: class extends EventTarget {
-        constructor(url) {
-          super();
-          this.call = service.call(url, {
-            onText: (text) => text.includes(CHANGED) && this.dispatchEvent(new Event("changed")),
-            onError: () => this.dispatchEvent(new Event("error")),
-          });
-        }
-
-        close() {
-          service.close(this.call);
         }
       },
     });

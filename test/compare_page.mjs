@@ -9,6 +9,7 @@ import vm from "node:vm";
 const origin = process.env.URL;
 const query = "?crystal=X1&amplifier=U1&required_margin=10";
 const address = `${origin}/compare${query}`;
+const CHANGED = "event: changed\ndata: 1\n\n";
 
 async function get(url) {
   const response = await fetch(url);
@@ -71,7 +72,10 @@ class Tab {
     vm.runInNewContext(`"use strict";${await get(origin + source)}`, {
       document: tab.document,
       location: new URL(address),
-      fetch: (url) => new Promise((resolve, reject) => tab.requests.push({ url, resolve, reject })),
+      fetch: (url, options) => tab.fetch(url, options),
+      AbortController,
+      AbortSignal,
+      TextDecoder,
       setTimeout(action, delay) {
         tab.timers.push({ action, delay });
         return tab.timers.at(-1);
@@ -83,24 +87,34 @@ class Tab {
           return new Document(html);
         }
       },
-      EventSource: class extends EventTarget {
-        constructor(url) {
-          super();
-          this.url = new URL(url, address);
-          tab.streams.push(this);
-        }
-
-        close() {
-          tab.streams = tab.streams.filter((stream) => stream !== this);
-        }
-      },
     });
     return tab;
   }
 
-  hear(event) {
+  // A stream's reply begins when the test first gives it something, or refuses it.
+  fetch(url, { signal }) {
+    return new Promise((resolve, reject) => {
+      if (!url.startsWith("/compare/events")) return this.requests.push({ url, resolve, reject });
+      const stream = { url: new URL(url, address), resolve };
+      stream.response = new Response(new ReadableStream({ start: (body) => (stream.body = body) }));
+      this.streams.push(stream);
+      signal.addEventListener("abort", () => (this.streams = this.streams.filter((other) => other !== stream)));
+    });
+  }
+
+  get stream() {
     assert.equal(this.streams.length, 1, "one stream is open");
-    this.streams[0].dispatchEvent(new Event(event));
+    return this.streams[0];
+  }
+
+  async receive(bytes) {
+    this.stream.resolve(this.stream.response);
+    this.stream.body.enqueue(bytes);
+    await settle();
+  }
+
+  hearOfChange() {
+    return this.receive(Buffer.from(CHANGED));
   }
 
   // Has the server answer the script's one new request now, and returns a function that delivers
@@ -123,8 +137,9 @@ class Tab {
     return this.requests.pop();
   }
 
+  // These tests never wait out a silence, which open_tabs.mjs does.
   runTimers() {
-    for (const { action, delay } of this.timers.splice(0)) {
+    for (const { action, delay } of this.timers.splice(0).filter(({ delay }) => delay !== 45_000)) {
       assert.equal(delay, 2_000);
       action();
     }
@@ -146,25 +161,31 @@ const failures = {
   "a proxy's sign-in page": ({ resolve }) => resolve({ ok: true, status: 200, text: async () => "<p>Sign in</p>" }),
 };
 
+const refusals = {
+  "a 429": ({ resolve }) => resolve(new Response(CHANGED, { status: 429 })),
+  "a reply that ends with no event": ({ resolve }) => resolve(new Response("<p>Sign in</p>")),
+};
+
 // Each begins with a tab that has just loaded the revision `first`.
 const tests = {
   async "the server's own events bring each revision to the page"(tab, first) {
-    assert.equal(tab.streams[0].url.search, query);
-    const events = (await fetch(tab.streams[0].url)).body.pipeThrough(new TextDecoderStream()).getReader();
-    let unread = "";
+    assert.equal(tab.stream.url.search, query);
+    const events = (await fetch(tab.stream.url)).body.getReader();
+
+    // It goes a byte at a time, since the network may split it anywhere.
     async function passOnEvent() {
-      const event = /^event: ?(.*)\n(?:.+\n)*?data.*\n(?:.+\n)*\n/m;
-      while (!event.test(unread)) {
+      let text = "";
+      while (!text.endsWith(CHANGED)) {
         const { value, done } = await events.read();
         assert.ok(!done, "the stream stays open");
-        unread += value;
+        for (const byte of value) await tab.receive(Uint8Array.of(byte));
+        text += Buffer.from(value);
       }
-      tab.hear(unread.match(event)[1]);
-      unread = unread.replace(event, "");
       await tab.answer();
+      return text;
     }
 
-    await passOnEvent();
+    assert.match(await passOnEvent(), /^heartbeat: 15000$/m, "the script counts on these pings");
     tab.shows(first, UP_TO_DATE);
     for (let round = 0; round < 2; round++) {
       const revised = await reviseCrystal();
@@ -176,10 +197,10 @@ const tests = {
   },
 
   async "a slow reply doesn't bring back an older revision"(tab) {
-    tab.hear("changed");
+    await tab.hearOfChange();
     const deliverOlder = await tab.answerLater();
     const revised = await reviseCrystal();
-    tab.hear("changed");
+    await tab.hearOfChange();
     await tab.answer();
     await deliverOlder();
     tab.shows(revised, UP_TO_DATE);
@@ -187,10 +208,10 @@ const tests = {
 
   async "a reply that a revision overtook isn't shown, or called up to date"(tab, first) {
     await reviseCrystal();
-    tab.hear("changed");
+    await tab.hearOfChange();
     const deliverOlder = await tab.answerLater();
     const revised = await reviseCrystal();
-    tab.hear("changed");
+    await tab.hearOfChange();
     await deliverOlder();
     tab.shows(first, UPDATING);
     await tab.answer();
@@ -199,7 +220,7 @@ const tests = {
 
   async "a refresh that fails says so, and is tried until it works"(tab, first) {
     const revised = await reviseCrystal();
-    tab.hear("changed");
+    await tab.hearOfChange();
     for (const fail of Object.values(failures)) {
       fail(tab.takeRequest());
       await settle();
@@ -211,12 +232,12 @@ const tests = {
   },
 
   async "a failure is forgotten once a later refresh has worked"(tab, first) {
-    tab.hear("changed");
+    await tab.hearOfChange();
     failures["a 503"](tab.takeRequest());
     await settle();
-    tab.hear("changed");
+    await tab.hearOfChange();
     const slow = tab.takeRequest();
-    tab.hear("changed");
+    await tab.hearOfChange();
     await tab.answer();
 
     failures["no connection"](slow);
@@ -227,19 +248,24 @@ const tests = {
   },
 
   async "a page whose stream is lost or refused says so, until it has caught up"(tab, first) {
-    tab.hear("changed");
+    await tab.hearOfChange();
     const deliver = await tab.answerLater();
     const revised = await reviseCrystal();
-    tab.hear("error");
+    tab.stream.body.error(new TypeError("connection reset"));
+    await settle();
     await deliver();
     tab.shows(first, OUT_OF_DATE);
 
-    tab.runTimers();
-    tab.hear("error");
+    for (const refuse of Object.values(refusals)) {
+      tab.runTimers();
+      refuse(tab.stream);
+      await settle();
+      assert.deepEqual(tab.streams, []);
+    }
     tab.runTimers();
     tab.shows(first, OUT_OF_DATE);
 
-    tab.hear("changed");
+    await tab.hearOfChange();
     await tab.answer();
     tab.shows(revised, UP_TO_DATE);
   },

@@ -104,6 +104,21 @@ const tests = {
     });
   },
 
+  async "six pages in view leave no connection for a refresh, and warn until one is hidden"() {
+    const browser = new Browser();
+    for (let count = 0; count < 6; count++) browser.open();
+    browser.service.revise();
+    await browser.wait(45);
+    for (let look = 0; look < 10; look++) {
+      await browser.wait(10);
+      for (const tab of browser.tabs) assert.match(tab.shown, /^rev 1: .*may be out of date/);
+    }
+
+    browser.show(...browser.tabs.slice(1));
+    await browser.wait(3);
+    await expectCaughtUp(browser);
+  },
+
   async "a page whose stream is quiet but alive is left alone"() {
     const browser = new Browser();
     browser.open();
