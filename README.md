@@ -1,6 +1,6 @@
 # Oscillator Margin Service
 
-An HTTP service that tells whether a quartz crystal and an oscillator amplifier will start reliably, and whether the amplifier overdrives the crystal. It sweeps each pair across the crystal's band, and keeps the result until either datasheet is revised.
+An HTTP service that tells whether a quartz crystal and an oscillator amplifier will start reliably, and whether the amplifier overdrives the crystal. It sweeps each pair across the crystal's band, and keeps the result in a cache in memory until either datasheet is revised.
 
 ## Running it
 
@@ -35,7 +35,7 @@ The report has the worst figures in the band, and the capacitors to fit from eac
 | `GET /pairs/:crystal/:amplifier` | Reports on a pair. The required factor is 5, unless you pass another, as in `?required_margin=10` |
 | `GET /pairs/:crystal/:amplifier/sweep.csv` | Downloads each point's frequency, negative resistance, margin and drive level |
 | `GET /` | A page for choosing parts to compare |
-| `GET /compare?crystal=…&amplifier=…` | A page that compares each crystal named with each amplifier, and refreshes when one is revised. It takes `required_margin` too |
+| `GET /compare?crystal=…&amplifier=…` | A page that compares each crystal named with each amplifier, and refreshes when one is revised, while it's in view. It takes `required_margin` too |
 | `GET /compare/events?…` | The server-sent events that refresh that page |
 | `GET /healthz` | Says whether the service is ready |
 
@@ -73,7 +73,7 @@ These proofs stop before the JSON, CSV or HTML of a response is written. That th
 - That reports, sheets and comparisons show what was worked out. All three are compared with one plain model, on drawn datasheets and revisions, and each is raced against revisions of both kinds.
 - That sweeps are reused, and that an acknowledged revision of either kind survives a crash, a power loss or a full disk.
 - That an open comparison is told of each revision, and the limit on how many can be open.
-- The script that refreshes a comparison, src/compare.js, with slow replies, failures and a lost stream. It runs in Node.js against the built server, with a stand-in for the browser. That test is skipped unless there's a `nodejs` command, or `NODEJS` names another.
+- The script that refreshes a comparison, src/compare.js, with slow replies, failures, many open tabs and connections that die silently. It runs in Node.js with stand-ins for the browser, against the built server and a simulated one. Those tests are skipped unless there's a `nodejs` command, or `NODEJS` names another.
 
 **Not tested**
 - The pages and their script haven't been run in a real browser.
