@@ -1,5 +1,6 @@
 // The page that compares pairs side by side, and the form that chooses its parts.
 import error
+import format { Flat }
 import markup
 import server/http { Anyone, Request, Response }
 import server/page
@@ -8,6 +9,7 @@ import server/verbs { Verbs }
 import ./answers { Answer }
 import ./datasheets { PartNumber }
 import ./pairs { never_stored }
+import ./queries { Criteria }
 import ./state { database }
 import ./verdicts { RequiredMargin, Verdict }
 
@@ -47,30 +49,32 @@ const max_pairs = 200
 data Selection is http.Query {
   crystal: List<PartNumber> = [],
   amplifier: List<PartNumber> = [],
-  required_margin: RequiredMargin = verdicts.usual_required_margin,
+  criteria: Flat<Criteria>,
 }
 
-fn Selection.check_size(self) {
+fn Selection.check(self, request: Request) {
+  queries.refuse_unknown_fields<Selection>(request)
   error.check(
     1 <= @crystal.size * @amplifier.size <= max_pairs,
     "choose parts that make 1 to {max_pairs} pairs",
   )
 }
 
-fn compare(_: Anyone, selection: Selection) -> Response {
+fn compare(_: Anyone, request: Request, selection: Selection) -> Response {
   // Nothing waits between the last look at the store and the response.
   claim never uses tasks except [answers.for_pairs]
 
   // Each row is judged by the factor that was asked for.
-  claim before verdicts.judge(_, required) { required == selection.required_margin }
+  claim before verdicts.judge(_, required) { required == selection.criteria.value.required_margin }
 
-  selection.check_size()
+  selection.check(request)
+  criteria = selection.criteria.value
   rows = answers.for_pairs(selection.crystal, selection.amplifier)
-    .map(answer => row(answer, selection.required_margin))
+    .map(answer => row(answer, criteria.required_margin))
   document(
     "Oscillator margins",
     """
-      <p>A pair needs a margin of {selection.required_margin.text()}. Each figure is the worst in the crystal's band. <a href="/">Choose other parts</a></p>
+      <p>A pair needs a margin of {criteria.required_margin.text()}. Each figure is the worst in the crystal's band. <a href="/">Choose other parts</a></p>
       <table>
         <tr><th>Crystal</th><th>Amplifier</th><th>Negative resistance</th><th>Margin</th><th>Drive level</th><th>Result</th><th>Sweep</th></tr>
         {rows}
@@ -84,7 +88,7 @@ fn compare(_: Anyone, selection: Selection) -> Response {
 // Tells an open comparison when one of its datasheets is revised. Revisions only rise, so a
 // datasheet that's changed and then changed back is noticed too.
 fn watch(_: Anyone, edit out: http.Stream, request: Request, selection: Selection) {
-  selection.check_size()
+  selection.check(request)
   updates.notify_on_change(request, "", edit out, () => {
     answers.current_pairs(selection.crystal, selection.amplifier)
       .map(pair => (pair.crystal.revision, pair.amplifier.revision))

@@ -2,20 +2,19 @@
 import csv
 import format { Flat }
 import json { Json }
-import server/http { Anyone, Response }
+import server/http { Anyone, Request, Response }
 import server/sheets
 import server/verbs { Verbs }
 import ./answers
 import ./circuit
 import ./datasheets { PartNumber }
-import ./verdicts { RequiredMargin, Verdict }
+import ./queries { Criteria }
+import ./verdicts { Verdict }
 
 pub fn add_routes(edit router: http.Router<()>) {
   router.read("GET /pairs/:crystal/:amplifier", show)
   router.read("GET /pairs/:crystal/:amplifier/sweep.csv", download)
 }
-
-data Criteria is http.Query { required_margin: RequiredMargin = verdicts.usual_required_margin }
 
 data Report is Json {
   crystal: Text,
@@ -27,7 +26,13 @@ data Report is Json {
   output_capacitor_ff: Int,
 }
 
-fn show(_: Anyone, crystal: PartNumber, amplifier: PartNumber, criteria: Criteria) -> Response {
+fn show(
+  _: Anyone,
+  request: Request,
+  crystal: PartNumber,
+  amplifier: PartNumber,
+  criteria: Criteria,
+) -> Response {
   // Nothing waits between the last look at the store and the response.
   claim never uses tasks except [answers.for_pairs]
 
@@ -43,6 +48,7 @@ fn show(_: Anyone, crystal: PartNumber, amplifier: PartNumber, criteria: Criteri
       and sent.verdict.value == verdicts.judge(current.sweep, criteria.required_margin)
   }
 
+  queries.refuse_unknown_fields<Criteria>(request)
   answer = answers.for_pair(crystal, amplifier)
   pair = answer.pair
   report = Report {
@@ -62,10 +68,17 @@ fn show(_: Anyone, crystal: PartNumber, amplifier: PartNumber, criteria: Criteri
   never_stored(http.json_of(200, report))
 }
 
-fn download(_: Anyone, crystal: PartNumber, amplifier: PartNumber) -> Response {
+fn download(
+  _: Anyone,
+  request: Request,
+  crystal: PartNumber,
+  amplifier: PartNumber,
+  _criteria: Criteria,
+) -> Response {
   // Nothing waits between the last look at the store and the response.
   claim never uses tasks except [answers.for_pairs]
 
+  queries.refuse_unknown_fields<Criteria>(request)
   answer = answers.for_pair(crystal, amplifier)
   var sheet = csv.Writer.for_programs(',')
   sheet.write_row(["frequency_hz", "negative_resistance_mohm", "margin", "drive_uw"])
