@@ -1,10 +1,11 @@
 // Draws datasheets and revisions, and compares the report, the sheet and the comparison with one
 // plain model. The model takes only the two formulas from the program, which circuit.tests checks.
 import json
-import server/scenarios { anonymous, power_loss, start }
+import server/scenarios { Reply, anonymous, power_loss, start }
+import ./boards { Board, Stray }
 import ./circuit
 import ./datasheets { Amplifier, Band, Crystal, Datasheet }
-import ./engineer { put_amplifier, put_crystal, rows_of }
+import ./engineer { put_amplifier, put_crystal, rows_of, sheet_links }
 import ./main
 import ./samples
 
@@ -43,34 +44,42 @@ fn Model.take_step(edit self, step: Step) {
 }
 
 // A margin is in hundredths here.
+type Required = Int where it >= 100
+
+// What every request of a run asks for.
+data Asked { required: Required, stray: Stray = 0 }
+
+fn Asked.query(self) -> Text { "required_margin={hundredths(@required)}&stray_ff={@stray}" }
+
 data Figures { hz: Int, resistance: Int, margin: Int, drive: Int }
 
-fn figures_of(crystal: Crystal, amplifier: Amplifier) -> List<Figures> {
+fn figures_of(crystal: Crystal, amplifier: Amplifier, board: Board) -> List<Figures> {
   width = crystal.band.high_hz - crystal.band.low_hz
   List.filled_by(min(width + 1, 201), i => {
     hz = crystal.band.low_hz + if width < 200 { i } else { width * i / 200 }
-    resistance = circuit.negative_resistance_mohm(crystal, amplifier, hz)
+    resistance = circuit.negative_resistance_mohm(crystal, amplifier, board, hz)
     margin = 100 * resistance / crystal.motional_resistance_mohm
-    Figures { hz, resistance, margin, drive: circuit.drive_uw(crystal, amplifier, hz) }
+    Figures { hz, resistance, margin, drive: circuit.drive_uw(crystal, amplifier, board, hz) }
   })
 }
 
 fn hundredths(n: Int) -> Text { "{n / 100}.{(n % 100).zero_pad(2)}" }
 
-fn Model.expect_sheet(self, x: Part, u: Part) {
+fn Model.expect_sheet(self, x: Part, u: Part, board: Board, sheet: Reply) {
   (crystal, amplifier) = (@crystals[x], @amplifiers[u])
-  sheet = anonymous().get("/pairs/{x.name}/{u.name}/sweep.csv")
   expect sheet.body.lines()[1..].map(line => Text(line))
-    == figures_of(crystal.values, amplifier.values)
+    == figures_of(crystal.values, amplifier.values, board)
       .map(at => "{at.hz},{at.resistance},{hundredths(at.margin)},{at.drive}")
+  suffix = if board.stray_ff == 0 { "" } else { "_0ohm_{board.stray_ff}ff" }
   expect sheet.header("content-disposition")
-    .contains("\"{x.name}-r{crystal.revision}_{u.name}-r{amplifier.revision}.csv\"")
+    .contains("\"{x.name}-r{crystal.revision}_{u.name}-r{amplifier.revision}{suffix}.csv\"")
 }
 
 // Checks a pair's report, and its row of the comparison.
-fn Model.expect_verdict(self, x: Part, u: Part, required: Int, row: [Text]) {
+fn Model.expect_verdict(self, x: Part, u: Part, asked: Asked, board: Board, row: [Text]) {
   (crystal, amplifier) = (@crystals[x], @amplifiers[u])
-  figures = figures_of(crystal.values, amplifier.values)
+  required = asked.required
+  figures = figures_of(crystal.values, amplifier.values, board)
   resistance = figures.map(at => at.resistance).sorted()[0]
   margin = figures.map(at => at.margin).sorted()[0]
   drive = figures.map(at => at.drive).sorted().reversed()[0]
@@ -78,8 +87,13 @@ fn Model.expect_verdict(self, x: Part, u: Part, required: Int, row: [Text]) {
   starts = figures.all(at => at.margin >= required)
   is_gentle = figures.all(at => at.drive <= max_drive)
   leg = 2 * crystal.values.load_capacitance_ff
+  input = amplifier.values.input_capacitance_ff + asked.stray
+  output = amplifier.values.output_capacitance_ff + asked.stray
+  (c1, c2) = (max(leg, input), max(leg, output))
+  load = (c1 * c2 + c1 + c2 - 1) / (c1 + c2)
+  is_on_load = input <= leg and output <= leg
 
-  report = anonymous().get("/pairs/{x.name}/{u.name}?required_margin={hundredths(required)}")
+  report = anonymous().get("/pairs/{x.name}/{u.name}?{asked.query()}")
   for (field, value) in [
     ("crystal", "\"{x.name}\""),
     ("crystal_revision", "{crystal.revision}"),
@@ -93,8 +107,11 @@ fn Model.expect_verdict(self, x: Part, u: Part, required: Int, row: [Text]) {
     ("required_margin", hundredths(required)),
     ("drive_uw", "{drive}"),
     ("max_drive_uw", "{max_drive}"),
-    ("input_capacitor_ff", "{max(leg - amplifier.values.input_capacitance_ff, 0)}"),
-    ("output_capacitor_ff", "{max(leg - amplifier.values.output_capacitance_ff, 0)}"),
+    ("input_capacitor_ff", "{c1 - input}"),
+    ("output_capacitor_ff", "{c2 - output}"),
+    ("stray_ff", "{asked.stray}"),
+    ("load_ff", "{load}"),
+    ("on_load", "{is_on_load}"),
   ] {
     expect (field, report.json_at(field)) == (field, value)
   }
@@ -108,9 +125,10 @@ fn Model.expect_verdict(self, x: Part, u: Part, required: Int, row: [Text]) {
   ]
   expect (row[5] == "Passes") == (starts and is_gentle)
   expect row[5].contains("low margin") != starts and row[5].contains("overdriven") != is_gentle
+  expect row[6] == "{load.with_commas()} fF{if is_on_load { "" } else { ", off load" }}"
 }
 
-fn Model.expect_served(self, required: Int) {
+fn Model.expect_served(self, asked: Asked) {
   for part in Part.all {
     crystal = anonymous().get("/crystals/{part.name}")
     expect json.decode<Datasheet<Crystal>>(crystal.body) == @crystals[part]
@@ -120,14 +138,19 @@ fn Model.expect_served(self, required: Int) {
 
   // The parts aren't in the store's order, and one is named twice.
   selection = "crystal=b&crystal=a&crystal=b&amplifier=b&amplifier=a"
-  page = anonymous().get("/compare?{selection}&required_margin={hundredths(required)}")
-  expect page.body.contains("needs a margin of {hundredths(required)}.")
+  page = anonymous().get("/compare?{selection}&{asked.query()}")
+  expect page.body.contains("needs a margin of {hundredths(asked.required)}.")
+  expect page.body.contains("stray capacitance is {asked.stray.with_commas()} fF")
+  links = sheet_links(page)
   rows = rows_of(page)
   expect rows.size == 6 and rows[4..] == rows[..2]
   for i, x in Part.all {
     for j, u in Part.all {
-      @expect_verdict(x, u, required, rows[2 * i + j])
-      @expect_sheet(x, u)
+      board = Board { stray_ff: asked.stray }
+      @expect_verdict(x, u, asked, board, rows[2 * i + j])
+      for path in ["/pairs/{x.name}/{u.name}/sweep.csv?{asked.query()}", links[2 * i + j]] {
+        @expect_sheet(x, u, board, anonymous().get(path))
+      }
     }
   }
 }
@@ -137,7 +160,7 @@ fn expect_agreement(
   crystals: [Crystal; 2],
   amplifiers: [Amplifier; 2],
   steps: [Step],
-  required: Int,
+  asked: Asked,
 ) {
   scenarios.run(main.main, () => {
     var model = Model {}
@@ -146,25 +169,24 @@ fn expect_agreement(
       model.take_step(:amplifier(part, amplifiers[i]))
     }
 
-    model.expect_served(required)
+    model.expect_served(asked)
     for step in steps {
       model.take_step(step)
-      model.expect_served(required)
+      model.expect_served(asked)
     }
   })
 }
 
 type Steps = List<Step> where it.size <= 3
-type Required = Int where it >= 100
 
 test "reports, sheets and comparisons follow any datasheets through their revisions" (
   crystals: [Crystal; 2],
   amplifiers: [Amplifier; 2],
   steps: Steps,
-  required: Required,
+  asked: Asked,
 ) {
   set_time_limit(120s)
-  expect_agreement(crystals, amplifiers, steps, required)
+  expect_agreement(crystals, amplifiers, steps, asked)
 }
 
 // Few drawn pairs are near their limits. Over this wide band, a's pairs meet the margin at the
@@ -180,6 +202,6 @@ test "they agree on pairs that pass in just part of their band, and on values th
       :amplifier(:a, samples.amplifier_with_swing(3_000)),
       :amplifier(:a, Amplifier { ..samples.amplifier(), input_capacitance_ff: 20_000 }),
     ],
-    2_819,
+    Asked { required: 2_819, stray: each(0, 11_500) },
   )
 }

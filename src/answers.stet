@@ -4,18 +4,23 @@ import json { Json }
 import settings
 import server/cached
 import server/saved_state { Database }
+import ./boards { Board }
 import ./datasheets { Amplifier, Crystal, Datasheet }
+import ./queries { Criteria }
 import ./state { database, State }
 import ./sweeps { Sweep }
 
-// One revision of a crystal, with one of an amplifier. It's the cache's key, so a revision needs no
-// step to discard a sweep: nobody asks for the old key again, and its entry is evicted in time.
+// One revision of a crystal, with one of an amplifier. It's in the cache's key, so a revision needs
+// no step to discard a sweep: nobody asks for the old key again, and its entry is evicted in time.
 pub data Pair is Json {
   crystal_part: Text,
   crystal: Datasheet<Crystal>,
   amplifier_part: Text,
   amplifier: Datasheet<Amplifier>,
 }
+
+// The key that a sweep is kept under.
+pub data Setup is Json { pair: Pair, board: Board }
 
 pub type Answer { pub readonly pair: Pair, pub readonly sweep: Sweep }
   // The sweep was made from both of the revisions that are served beside it.
@@ -24,13 +29,13 @@ pub type Answer { pub readonly pair: Pair, pub readonly sweep: Sweep }
 pub Answer is Json
 
 // The cache keeps its keys and its answers as JSON.
-pub proof fn cache_loses_nothing(answer: Answer, other: Pair) {
+pub proof fn cache_loses_nothing(answer: Answer, setup: Setup, other: Setup) {
   // An answer comes back with the very points that went in.
   claim json.try_decode<Answer>(json.encode(answer)) == answer
 
-  // No other parts or revisions have its key.
-  claim if json.encode(other) == json.encode(answer.pair) {
-    json.try_decode<Pair>(json.encode(other)) == other and other == answer.pair
+  // No other parts, revisions or board have a setup's key.
+  claim if json.encode(other) == json.encode(setup) {
+    json.try_decode<Setup>(json.encode(other)) == other and other == setup
   }
 }
 
@@ -40,39 +45,40 @@ pub Sweeper is cached.Source {
   name = "sweeps"
   ttl = forever
 
-  fn answer(self, pair: Pair) -> Answer {
-    // What goes into the cache is the sweep of the pair that it's kept under.
-    claim succeeds and result == swept(pair)
+  fn answer(self, setup: Setup) -> Answer {
+    // What goes into the cache is the sweep of the pair and the board that it's kept under.
+    claim succeeds and result == swept(setup.pair, setup.board)
 
+    pair = setup.pair
     Log.line(
       "sweeping crystal {pair.crystal_part} revision {pair.crystal.revision} with amplifier {pair.amplifier_part} revision {pair.amplifier.revision}"
     )
-    swept(pair)
+    swept(pair, setup.board)
   }
 }
 
-fn swept(pair: Pair) -> Answer {
+fn swept(pair: Pair, board: Board) -> Answer {
   claim result.pair == pair
-  claim result.sweep == sweeps.sweep(pair.crystal.values, pair.amplifier.values)
+  claim result.sweep == sweeps.sweep(pair.crystal.values, pair.amplifier.values, board)
 
-  Answer { pair, sweep: sweeps.sweep(pair.crystal.values, pair.amplifier.values) }
+  Answer { pair, sweep: sweeps.sweep(pair.crystal.values, pair.amplifier.values, board) }
 }
 
 pub fn new_cache() -> cached.Cache<Sweeper> { cached.new(Sweeper {}) }
 
-pub fn for_pair(crystal: Text, amplifier: Text) -> Answer {
+pub fn for_pair(crystal: Text, amplifier: Text, criteria: Criteria) -> Answer {
   // The answer is for these two parts, as the store held them when it was last read.
   claim if succeeds {
     last Database<State>.state(_) returned state
       and is_stored(result.pair, state, crystal, amplifier)
   }
 
-  for_pairs([crystal], [amplifier])[0]
+  for_pairs([crystal], [amplifier], criteria)[0]
 }
 
 // Returns an answer for each crystal with each amplifier, crystal by crystal. Don't wait for
 // anything between this and the response, or a revision could commit meanwhile.
-pub fn for_pairs(crystals: [Text], amplifiers: [Text]) -> List<Answer> {
+pub fn for_pairs(crystals: [Text], amplifiers: [Text], criteria: Criteria) -> List<Answer> {
   // The answers are for the revisions that the store held when it was last read.
   claim if succeeds {
     last current_pairs(crystals, amplifiers) returned pairs and are_for(result, pairs)
@@ -85,7 +91,7 @@ pub fn for_pairs(crystals: [Text], amplifiers: [Text]) -> List<Answer> {
 
   // That read came after all of the sweeps.
   claim if succeeds {
-    after kept_or_swept(_) returned _ { current_pairs called }
+    after kept_or_swept(_, _) returned _ { current_pairs called }
   }
 
   // Unless a part is unknown or the cache fails, it only gives up after five tries.
@@ -93,7 +99,7 @@ pub fn for_pairs(crystals: [Text], amplifiers: [Text]) -> List<Answer> {
     current_pairs failed _ or kept_or_swept failed _ or current_pairs.calls.size == 6
   }
 
-  once_current(() => current_pairs(crystals, amplifiers), kept_or_swept)
+  once_current(() => current_pairs(crystals, amplifiers), pair => kept_or_swept(pair, criteria))
 }
 
 const max_tries = 5
@@ -121,9 +127,11 @@ spec fn are_for(answers: [Answer], pairs: [Pair]) -> Bool {
   answers.size == pairs.size and every i in 0..pairs.size { answers[i].pair == pairs[i] }
 }
 
-fn kept_or_swept(pair: Pair) -> Answer {
+fn kept_or_swept(pair: Pair, criteria: Criteria) -> Answer {
+  board = Board { stray_ff: criteria.stray_ff }
+
   // allow(mass-assignment): the cache only reads back JSON that it wrote itself
-  settings.Given<cached.Cache<Sweeper>>.get().ask(pair)
+  settings.Given<cached.Cache<Sweeper>>.get().ask(Setup { pair, board })
 }
 
 pub fn current_pairs(crystals: [Text], amplifiers: [Text]) -> List<Pair> {

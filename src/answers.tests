@@ -23,7 +23,7 @@ BusyBench is Bench {
 
   fn sweep(edit self, pair: Pair) -> Answer {
     @sweeps += 1
-    swept(pair)
+    swept(pair, boards.bare)
   }
 }
 

@@ -1,12 +1,25 @@
 // The oscillator at one frequency. It's a Pierce circuit: the crystal sits between the amplifier's
 // two pins, and each pin has a capacitance to ground, which is called a leg here.
 import math { tau }
+import ./boards { Board }
 import ./datasheets { Amplifier, Crystal, Femtofarads, Hertz }
 
 // The board pads each leg to twice the crystal's load capacitance, so that the two in series make
-// that load. A pin that's already over that gets no capacitor.
-pub fn capacitor_to_fit_ff(crystal: Crystal, pin_ff: Femtofarads) -> Int {
-  max(2 * crystal.load_capacitance_ff - pin_ff, 0)
+// that load. A leg whose pin and stray are already over that gets no capacitor.
+pub fn capacitor_to_fit_ff(crystal: Crystal, board: Board, pin_ff: Femtofarads) -> Int {
+  max(2 * crystal.load_capacitance_ff - pin_ff - board.stray_ff, 0)
+}
+
+// Returns the load that the two legs in series put on the crystal. It's rounded up, so that
+// rounding doesn't hide a crystal that's off its load.
+pub fn load_ff(crystal: Crystal, amplifier: Amplifier, board: Board) -> Int {
+  c1 = leg_ff(crystal, board, amplifier.input_capacitance_ff)
+  c2 = leg_ff(crystal, board, amplifier.output_capacitance_ff)
+  (c1 * c2).ceil_div(c1 + c2)
+}
+
+pub fn is_on_load(crystal: Crystal, amplifier: Amplifier, board: Board) -> Bool {
+  load_ff(crystal, amplifier, board) == crystal.load_capacitance_ff
 }
 
 // Returns the size of the negative resistance that the crystal's motional arm sees. It's rounded
@@ -14,14 +27,15 @@ pub fn capacitor_to_fit_ff(crystal: Crystal, pin_ff: Femtofarads) -> Int {
 pub fn negative_resistance_mohm(
   crystal: Crystal,
   amplifier: Amplifier,
+  board: Board,
   frequency_hz: Hertz,
 ) -> Int {
   // This is the three-point oscillator of Vittoz, Degrauwe and Bitz (1988). The term with gm in the
   // divisor is why too strong an amplifier also fails to start.
   gm = F64(amplifier.transconductance_na_per_v) * 1e-9
   c0 = farads(crystal.shunt_capacitance_ff)
-  c1 = leg_farads(crystal, amplifier.input_capacitance_ff)
-  c2 = leg_farads(crystal, amplifier.output_capacitance_ff)
+  c1 = farads(leg_ff(crystal, board, amplifier.input_capacitance_ff))
+  c2 = farads(leg_ff(crystal, board, amplifier.output_capacitance_ff))
   real = gm * c0
   imaginary = tau * F64(frequency_hz) * (c1 * c2 + c0 * (c1 + c2))
   ohms = gm * c1 * c2 / (real * real + imaginary * imaginary)
@@ -30,9 +44,9 @@ pub fn negative_resistance_mohm(
 
 // Returns the power in the crystal's motional resistance, once the amplifier is at its full swing.
 // It's rounded up, so that rounding doesn't help a pair to pass.
-pub fn drive_uw(crystal: Crystal, amplifier: Amplifier, frequency_hz: Hertz) -> Int {
-  c1 = leg_farads(crystal, amplifier.input_capacitance_ff)
-  c2 = leg_farads(crystal, amplifier.output_capacitance_ff)
+pub fn drive_uw(crystal: Crystal, amplifier: Amplifier, board: Board, frequency_hz: Hertz) -> Int {
+  c1 = farads(leg_ff(crystal, board, amplifier.input_capacitance_ff))
+  c2 = farads(leg_ff(crystal, board, amplifier.output_capacitance_ff))
   across_crystal = farads(crystal.shunt_capacitance_ff) + c1 * c2 / (c1 + c2)
 
   // The pins move in opposite directions, so the crystal's peak voltage is at most one pin's swing
@@ -43,8 +57,8 @@ pub fn drive_uw(crystal: Crystal, amplifier: Amplifier, frequency_hz: Hertz) -> 
   (watts * 1e6).ceil().to_int() else panic("the datasheets' ranges keep it under 1e17")
 }
 
-fn leg_farads(crystal: Crystal, pin_ff: Femtofarads) -> F64 {
-  farads(pin_ff + capacitor_to_fit_ff(crystal, pin_ff))
+fn leg_ff(crystal: Crystal, board: Board, pin_ff: Femtofarads) -> Int {
+  pin_ff + board.stray_ff + capacitor_to_fit_ff(crystal, board, pin_ff)
 }
 
 fn farads(femtofarads: Int) -> F64 { F64(femtofarads) * 1e-15 }

@@ -1,11 +1,13 @@
+import ./boards { bare }
 import ./datasheets { Band }
 import ./samples
 
 // By hand, with legs of 16 pF: 5 mA/V * 256 pF² / ((5 mA/V * 2 pF)² + (ω * 320 pF²)²) is 1,127.85
 // Ω, and (ω * 10 pF * 0.6 V)² * 40 Ω / 2 is 7.28 µW.
 test "a 16 MHz pair matches a calculation by hand" {
-  expect negative_resistance_mohm(samples.crystal(), samples.amplifier(), 16_000_000) == 1_127_849
-  expect drive_uw(samples.crystal(), samples.amplifier(), 16_000_000) == 8
+  expect negative_resistance_mohm(samples.crystal(), samples.amplifier(), bare, 16_000_000)
+    == 1_127_849
+  expect drive_uw(samples.crystal(), samples.amplifier(), bare, 16_000_000) == 8
 }
 
 // Application notes give the gm at which a weak amplifier just starts as 4 * R * ω² * (C0 + CL)².
@@ -21,13 +23,26 @@ test "a watch crystal just starts at the critical transconductance" {
 
   gm = each(1_180, 1_195)
   amplifier = Amplifier { ..samples.amplifier(), transconductance_na_per_v: gm }
-  starts = negative_resistance_mohm(crystal, amplifier, 32_768) > crystal.motional_resistance_mohm
+  starts =
+    negative_resistance_mohm(crystal, amplifier, bare, 32_768) > crystal.motional_resistance_mohm
   expect starts == (gm > 1_187)
 }
 
 test "a pin is padded to twice the load, unless it's already over that" {
-  expect capacitor_to_fit_ff(samples.crystal(), 5_000) == 11_000
-  expect capacitor_to_fit_ff(samples.crystal(), each(16_000, 20_000)) == 0
+  expect capacitor_to_fit_ff(samples.crystal(), bare, 5_000) == 11_000
+  expect capacitor_to_fit_ff(samples.crystal(), bare, each(16_000, 20_000)) == 0
+}
+
+test "the stray counts toward each leg, and one femtofarad too many is off load" {
+  (crystal, amplifier) = (samples.crystal(), samples.amplifier())
+  full = Board { stray_ff: 11_000 }
+  expect capacitor_to_fit_ff(crystal, full, 4_000) == 1_000
+  expect load_ff(crystal, amplifier, full) == 8_000 and is_on_load(crystal, amplifier, full)
+
+  // Legs of 16,001 and 16,000 fF make 8,000.25 fF.
+  over = Board { stray_ff: 11_001 }
+  expect capacitor_to_fit_ff(crystal, over, 5_000) == 0
+  expect load_ff(crystal, amplifier, over) == 8_001 and not is_on_load(crystal, amplifier, over)
 }
 
 data Complex { re: F64, im: F64 }
@@ -49,32 +64,42 @@ fn capacitor(femtofarads: Int, frequency_hz: Int) -> Complex {
   Complex { re: 0.0, im: -1e15 / (tau * F64(frequency_hz) * F64(femtofarads)) }
 }
 
-fn leg(crystal: Crystal, pin_ff: Int, frequency_hz: Int) -> Complex {
-  capacitor(max(pin_ff, 2 * crystal.load_capacitance_ff), frequency_hz)
+fn leg(crystal: Crystal, board: Board, pin_ff: Int, frequency_hz: Int) -> Complex {
+  capacitor(max(pin_ff + board.stray_ff, 2 * crystal.load_capacitance_ff), frequency_hz)
 }
 
 // This works from the impedances of the parts, and shares no formula with the code. It allows for
 // the rounding to a whole unit, in the safe direction only, and for that of the floats.
-fn expect_matches_network(crystal: Crystal, amplifier: Amplifier, frequency_hz: Hertz) {
+fn expect_matches_network(
+  crystal: Crystal,
+  amplifier: Amplifier,
+  board: Board,
+  frequency_hz: Hertz,
+) {
   z0 = capacitor(crystal.shunt_capacitance_ff, frequency_hz)
-  z1 = leg(crystal, amplifier.input_capacitance_ff, frequency_hz)
-  z2 = leg(crystal, amplifier.output_capacitance_ff, frequency_hz)
+  z1 = leg(crystal, board, amplifier.input_capacitance_ff, frequency_hz)
+  z2 = leg(crystal, board, amplifier.output_capacitance_ff, frequency_hz)
   gm = Complex { re: F64(amplifier.transconductance_na_per_v) / 1e9, im: 0.0 }
 
   active = z1.plus(z2).plus(gm.times(z1).times(z2))
   milliohms = -1e3 * active.inverse().plus(z0.inverse()).inverse().re
-  resistance = F64(negative_resistance_mohm(crystal, amplifier, frequency_hz))
+  resistance = F64(negative_resistance_mohm(crystal, amplifier, board, frequency_hz))
   expect milliohms * (1.0 - 1e-12) - 1.0 < resistance <= milliohms * (1.0 + 1e-12)
 
   rms_volts = 2.0 * F64(amplifier.swing_mv) / 1e3 / F64(8.0).sqrt()
   rms_amps = rms_volts * z1.plus(z2).inverse().plus(z0.inverse()).im
   microwatts = rms_amps * rms_amps * F64(crystal.motional_resistance_mohm) * 1e3
-  drive = F64(drive_uw(crystal, amplifier, frequency_hz))
+  drive = F64(drive_uw(crystal, amplifier, board, frequency_hz))
   expect microwatts * (1.0 - 1e-12) <= drive and drive - 1.0 < microwatts * (1.0 + 1e-12)
 }
 
-test "any pair matches its network" (crystal: Crystal, amplifier: Amplifier, frequency_hz: Hertz) {
-  expect_matches_network(crystal, amplifier, frequency_hz)
+test "any pair matches its network" (
+  crystal: Crystal,
+  amplifier: Amplifier,
+  board: Board,
+  frequency_hz: Hertz,
+) {
+  expect_matches_network(crystal, amplifier, board, frequency_hz)
 }
 
 test "every corner of the ranges matches its network" {
@@ -92,5 +117,32 @@ test "every corner of the ranges matches its network" {
     swing_mv: each(1, 20_000),
   }
 
-  expect_matches_network(crystal, amplifier, each(1_000, 1_000_000_000))
+  board = Board { stray_ff: each(0, 100_000) }
+  expect_matches_network(crystal, amplifier, board, each(1_000, 1_000_000_000))
+}
+
+// These are the formulas from before there were boards, operation for operation. Leave them as they
+// are, since they pin down every figure that the service has already given.
+fn expect_figures_as_before(crystal: Crystal, amplifier: Amplifier, frequency_hz: Hertz) {
+  gm = F64(amplifier.transconductance_na_per_v) * 1e-9
+  c0 = F64(crystal.shunt_capacitance_ff) * 1e-15
+  c1 = F64(max(amplifier.input_capacitance_ff, 2 * crystal.load_capacitance_ff)) * 1e-15
+  c2 = F64(max(amplifier.output_capacitance_ff, 2 * crystal.load_capacitance_ff)) * 1e-15
+  real = gm * c0
+  imaginary = tau * F64(frequency_hz) * (c1 * c2 + c0 * (c1 + c2))
+  ohms = gm * c1 * c2 / (real * real + imaginary * imaginary)
+  expect negative_resistance_mohm(crystal, amplifier, bare, frequency_hz)
+    == (ohms * 1e3).floor().to_int()
+
+  amps = tau * F64(frequency_hz) * (c0 + c1 * c2 / (c1 + c2)) * (F64(amplifier.swing_mv) * 1e-3)
+  watts = amps * amps / 2.0 * F64(crystal.motional_resistance_mohm) * 1e-3
+  expect drive_uw(crystal, amplifier, bare, frequency_hz) == (watts * 1e6).ceil().to_int()
+}
+
+test "on a bare board, any pair has exactly the figures that it had" (
+  crystal: Crystal,
+  amplifier: Amplifier,
+  frequency_hz: Hertz,
+) {
+  expect_figures_as_before(crystal, amplifier, frequency_hz)
 }

@@ -6,11 +6,14 @@ import server/http { Anyone, Request, Response }
 import server/page
 import server/updates
 import server/verbs { Verbs }
-import ./answers { Answer }
+import ./answers { Answer, Pair }
+import ./boards { Board }
+import ./circuit
 import ./datasheets { PartNumber }
 import ./pairs { never_stored }
 import ./queries { Criteria }
 import ./state { database }
+import ./sweeps { Sweep }
 import ./verdicts { RequiredMargin, Verdict }
 
 pub fn add_routes(edit router: http.Router<()>) {
@@ -34,6 +37,7 @@ fn choose(_: Anyone, request: Request) -> Response {
           <label>Crystals <select name="crystal" size="12" multiple required>{crystals}</select></label>
           <label>Amplifiers <select name="amplifier" size="12" multiple required>{amplifiers}</select></label>
           <label>Required margin <input name="required_margin" type="number" min="1" step="0.01" value="{verdicts.usual_required_margin.text()}" required></label>
+          <label>Stray capacitance, fF <input name="stray_ff" type="number" min="0" max="100000" value="0" required></label>
           <button>Compare</button>
         </form>
         """,
@@ -69,14 +73,14 @@ fn compare(_: Anyone, request: Request, selection: Selection) -> Response {
 
   selection.check(request)
   criteria = selection.criteria.value
-  rows = answers.for_pairs(selection.crystal, selection.amplifier)
+  rows = answers.for_pairs(selection.crystal, selection.amplifier, criteria)
     .map(answer => row(answer, criteria.required_margin))
   document(
     "Oscillator margins",
     """
-      <p>A pair needs a margin of {criteria.required_margin.text()}. Each figure is the worst in the crystal's band. <a href="/">Choose other parts</a></p>
+      <p>A pair needs a margin of {criteria.required_margin.text()}. The stray capacitance is {criteria.stray_ff.with_commas()} fF from each end of the crystal. Each figure is the worst in the crystal's band. <a href="/">Choose other parts</a></p>
       <table>
-        <tr><th>Crystal</th><th>Amplifier</th><th>Negative resistance</th><th>Margin</th><th>Drive level</th><th>Result</th><th>Sweep</th></tr>
+        <tr><th>Crystal</th><th>Amplifier</th><th>Negative resistance</th><th>Margin</th><th>Drive level</th><th>Result</th><th>Load</th><th>Sweep</th></tr>
         {rows}
       </table>
       <p id="notice" role="status"></p>
@@ -108,9 +112,27 @@ fn row(answer: Answer, required: RequiredMargin) -> Html {
       <td>{verdict.margin.text()}</td>
       <td>{verdict.drive_uw} of {verdict.max_drive_uw} µW</td>
       {outcome(verdict.meets_margin, verdict.within_drive)}
-      <td><a href="/pairs/{pair.crystal_part}/{pair.amplifier_part}/sweep.csv">CSV</a></td>
+      {load(answer.sweep)}
+      <td>{sheet_link(pair, answer.sweep.board)}</td>
     </tr>
     """
+}
+
+fn load(sweep: Sweep) -> Html {
+  femtofarads = circuit.load_ff(sweep.crystal, sweep.amplifier, sweep.board).with_commas()
+  if circuit.is_on_load(sweep.crystal, sweep.amplifier, sweep.board) {
+    "<td>{femtofarads} fF</td>"
+  } else {
+    "<td class='warn'>{femtofarads} fF, off load</td>"
+  }
+}
+
+fn sheet_link(pair: Pair, board: Board) -> Html {
+  if board == boards.bare {
+    "<a href=\"/pairs/{pair.crystal_part}/{pair.amplifier_part}/sweep.csv\">CSV</a>"
+  } else {
+    "<a href=\"/pairs/{pair.crystal_part}/{pair.amplifier_part}/sweep.csv?stray_ff={board.stray_ff}\">CSV</a>"
+  }
 }
 
 table outcome(meets_margin: Bool, within_drive: Bool) -> Html {

@@ -19,3 +19,10 @@ pub fn rows_of(page: Reply) -> List<List<Text>> {
       .map(cell => Text(cell.cut_text("</").0.cut_last('>').1 else panic("a cell has a tag")))
   })
 }
+
+// Returns where each row of a comparison links to.
+pub fn sheet_links(page: Reply) -> List<Text> {
+  page.body.split_text(`<td><a href="`)
+    .list()[1..]
+    .map(rest => rest.cut('"').0.replace("&amp;", "&"))
+}

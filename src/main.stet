@@ -26,12 +26,12 @@ claim never uses cached.Store except [answers.for_pairs]
 
 // Each verdict is on a sweep that this same request got from its latest `for_pairs`.
 claim before verdicts.judge(sweep, _) inside http.run_route {
-  last answers.for_pairs(_, _) returned current and current.any(answer => answer.sweep == sweep)
+  last answers.for_pairs(_, _, _) returned current and current.any(answer => answer.sweep == sweep)
 }
 
 // So is each margin, which covers the rows of a sheet.
 claim before verdicts.margin_at(sweep, _) inside http.run_route {
-  last answers.for_pairs(_, _) returned current and current.any(answer => answer.sweep == sweep)
+  last answers.for_pairs(_, _, _) returned current and current.any(answer => answer.sweep == sweep)
 }
 
 fn add_routes(edit router: http.Router<()>) {

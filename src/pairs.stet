@@ -6,6 +6,7 @@ import server/http { Anyone, Request, Response }
 import server/sheets
 import server/verbs { Verbs }
 import ./answers
+import ./boards
 import ./circuit
 import ./datasheets { PartNumber }
 import ./queries { Criteria }
@@ -24,6 +25,9 @@ data Report is Json {
   verdict: Flat<Verdict>,
   input_capacitor_ff: Int,
   output_capacitor_ff: Int,
+  stray_ff: Int,
+  load_ff: Int,
+  on_load: Bool,
 }
 
 fn show(
@@ -40,7 +44,7 @@ fn show(
   // was asked for.
   claim if succeeds { http.json_of called }
   claim before http.json_of<Report>(_, sent) {
-    last answers.for_pair(crystal, amplifier) returned current
+    last answers.for_pair(crystal, amplifier, criteria) returned current
       and sent.crystal == current.pair.crystal_part
       and sent.crystal_revision == current.pair.crystal.revision
       and sent.amplifier == current.pair.amplifier_part
@@ -49,8 +53,9 @@ fn show(
   }
 
   queries.refuse_unknown_fields<Criteria>(request)
-  answer = answers.for_pair(crystal, amplifier)
+  answer = answers.for_pair(crystal, amplifier, criteria)
   pair = answer.pair
+  board = answer.sweep.board
   report = Report {
     crystal,
     crystal_revision: pair.crystal.revision,
@@ -58,11 +63,14 @@ fn show(
     amplifier_revision: pair.amplifier.revision,
     verdict: Flat(verdicts.judge(answer.sweep, criteria.required_margin)),
     input_capacitor_ff: circuit.capacitor_to_fit_ff(
-      pair.crystal.values, pair.amplifier.values.input_capacitance_ff,
+      pair.crystal.values, board, pair.amplifier.values.input_capacitance_ff,
     ),
     output_capacitor_ff: circuit.capacitor_to_fit_ff(
-      pair.crystal.values, pair.amplifier.values.output_capacitance_ff,
+      pair.crystal.values, board, pair.amplifier.values.output_capacitance_ff,
     ),
+    stray_ff: board.stray_ff,
+    load_ff: circuit.load_ff(pair.crystal.values, pair.amplifier.values, board),
+    on_load: circuit.is_on_load(pair.crystal.values, pair.amplifier.values, board),
   }
 
   never_stored(http.json_of(200, report))
@@ -73,13 +81,13 @@ fn download(
   request: Request,
   crystal: PartNumber,
   amplifier: PartNumber,
-  _criteria: Criteria,
+  criteria: Criteria,
 ) -> Response {
   // Nothing waits between the last look at the store and the response.
   claim never uses tasks except [answers.for_pairs]
 
   queries.refuse_unknown_fields<Criteria>(request)
-  answer = answers.for_pair(crystal, amplifier)
+  answer = answers.for_pair(crystal, amplifier, criteria)
   var sheet = csv.Writer.for_programs(',')
   sheet.write_row(["frequency_hz", "negative_resistance_mohm", "margin", "drive_uw"])
   for point in answer.sweep.points {
@@ -92,9 +100,11 @@ fn download(
     ])
   }
 
-  // The name has the revisions, since the file will outlast them.
+  // The name has the revisions and the board, since the file will outlast the request.
   pair = answer.pair
-  name = "{crystal}-r{pair.crystal.revision}_{amplifier}-r{pair.amplifier.revision}.csv"
+  board = answer.sweep.board
+  suffix = if board == boards.bare { "" } else { "_0ohm_{board.stray_ff}ff" }
+  name = "{crystal}-r{pair.crystal.revision}_{amplifier}-r{pair.amplifier.revision}{suffix}.csv"
   never_stored(sheets.download(name, sheet))
 }
 

@@ -41,6 +41,7 @@ fn expect_refused(query: Str, field: Str) {
 test "a bad, empty or repeated field is refused by name" {
   with_pair(() => {
     for query in [
+      "stray_ff=100001", "stray_ff=-1", "stray_ff=auto", "stray_ff=", "stray_ff=1&stray_ff=1",
       "required_margin=0.99", "required_margin=", "required_margin=6&required_margin=6",
     ] {
       expect_refused(query, query.cut('=').0)
@@ -62,7 +63,7 @@ test "an unknown field is refused by name, wherever it is" {
 
 test "a known field is taken, even with escapes in its name or spare separators" {
   with_pair(() => {
-    for query in ["", "required_margin=10", "&required%5Fmargin=10&"] {
+    for query in ["", "required_margin=10", "stray_ff=100000", "&required%5Fmargin=10&"] {
       expect ask_all(query).all(reply => reply.status() == 200)
     }
 

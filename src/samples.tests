@@ -26,3 +26,8 @@ pub fn amplifier() -> Amplifier {
 }
 
 pub fn amplifier_with_swing(swing_mv: Int) -> Amplifier { Amplifier { ..amplifier(), swing_mv } }
+
+// It overdrives the 16 MHz crystal, unless there's a series resistor.
+pub fn strong_amplifier() -> Amplifier {
+  Amplifier { ..amplifier(), transconductance_na_per_v: 10_000_000, swing_mv: 3_300 }
+}

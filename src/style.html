@@ -5,5 +5,6 @@
   table { border-collapse: collapse; font-variant-numeric: tabular-nums; }
   th, td { padding: .3rem .8rem; border-bottom: 1px solid #ccc; text-align: left; }
   .pass { color: #05662b; }
+  .warn { color: #8a4b00; }
   .fail { color: #b00020; font-weight: bold; }
 </style>

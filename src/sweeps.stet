@@ -1,5 +1,6 @@
 // Sweeps a pair's loop across the crystal's band.
 import json { Json }
+import ./boards { Board }
 import ./circuit
 import ./datasheets { Amplifier, Band, Crystal, Hertz }
 
@@ -11,10 +12,11 @@ pub type NegativeResistance = Int where 0 <= it <= 100_000_000_000_000
 pub data Point { frequency_hz: Hertz, negative_resistance_mohm: NegativeResistance, drive_uw: Int }
 
 // A sweep keeps the values that it was made from, so it can't be judged by another crystal's limits
-// or passed off as another amplifier's.
+// or passed off as another amplifier's or board's.
 pub type Sweep {
   pub readonly crystal: Crystal,
   pub readonly amplifier: Amplifier,
+  pub readonly board: Board,
   pub readonly points: List<Point>,
 }
   claim @points.size >= 1
@@ -27,14 +29,14 @@ pub type Sweep {
 
 pub Sweep is Json
 
-pub fn sweep(crystal: Crystal, amplifier: Amplifier) -> Sweep {
-  claim result.crystal == crystal and result.amplifier == amplifier
+pub fn sweep(crystal: Crystal, amplifier: Amplifier, board: Board) -> Sweep {
+  claim result.crystal == crystal and result.amplifier == amplifier and result.board == board
 
-  // Each point has the figures of these two parts, at its own frequency.
+  // Each point has the figures of these two parts on this board, at its own frequency.
   claim every point in result.points {
     point.negative_resistance_mohm
-        == circuit.negative_resistance_mohm(crystal, amplifier, point.frequency_hz)
-      and point.drive_uw == circuit.drive_uw(crystal, amplifier, point.frequency_hz)
+        == circuit.negative_resistance_mohm(crystal, amplifier, board, point.frequency_hz)
+      and point.drive_uw == circuit.drive_uw(crystal, amplifier, board, point.frequency_hz)
   }
 
   // It reaches both edges of the band. A pair is at its worst at the top one.
@@ -43,11 +45,13 @@ pub fn sweep(crystal: Crystal, amplifier: Amplifier) -> Sweep {
 
   points = frequencies(crystal.band).map(frequency_hz => Point {
     frequency_hz,
-    negative_resistance_mohm: circuit.negative_resistance_mohm(crystal, amplifier, frequency_hz),
-    drive_uw: circuit.drive_uw(crystal, amplifier, frequency_hz),
+    negative_resistance_mohm: circuit.negative_resistance_mohm(
+      crystal, amplifier, board, frequency_hz,
+    ),
+    drive_uw: circuit.drive_uw(crystal, amplifier, board, frequency_hz),
   })
 
-  Sweep { crystal, amplifier, points }
+  Sweep { crystal, amplifier, board, points }
 }
 
 // Spreads the points evenly. A narrow band has fewer, one at each whole hertz, so that none

@@ -1,7 +1,7 @@
 import ./samples
 
 test "a wide band has 201 evenly spaced points" {
-  points = sweep(samples.crystal(), samples.amplifier()).points
+  points = sweep(samples.crystal(), samples.amplifier(), boards.bare).points
   expect points.size == 201
   for i, point in points { expect point.frequency_hz == 15_998_400 + 16 * i }
   expect points[100]
@@ -14,8 +14,12 @@ test "a narrow band has a point at each hertz" {
   expect frequencies(band) == List.filled_by(width + 1, i => 32_768 + i)
 }
 
-test "any pair can be swept, and read back from JSON" (crystal: Crystal, amplifier: Amplifier) {
-  swept = sweep(crystal, amplifier)
+test "any pair can be swept, and read back from JSON" (
+  crystal: Crystal,
+  amplifier: Amplifier,
+  board: Board,
+) {
+  swept = sweep(crystal, amplifier, board)
   expect swept.points.size == min(crystal.band.high_hz - crystal.band.low_hz + 1, 201)
   expect json.decode<Sweep>(json.encode(swept)) == swept
 }
@@ -23,10 +27,12 @@ test "any pair can be swept, and read back from JSON" (crystal: Crystal, amplifi
 test "no frequency between the points is worse than the top of the band" (
   crystal: Crystal,
   amplifier: Amplifier,
+  board: Board,
   offset: u32,
 ) {
-  top = sweep(crystal, amplifier).points.last() else panic("a sweep has a point")
+  top = sweep(crystal, amplifier, board).points.last() else panic("a sweep has a point")
   hz = crystal.band.low_hz + Int(offset) % (crystal.band.high_hz - crystal.band.low_hz + 1)
-  expect circuit.negative_resistance_mohm(crystal, amplifier, hz) >= top.negative_resistance_mohm
-  expect circuit.drive_uw(crystal, amplifier, hz) <= top.drive_uw
+  expect circuit.negative_resistance_mohm(crystal, amplifier, board, hz)
+    >= top.negative_resistance_mohm
+  expect circuit.drive_uw(crystal, amplifier, board, hz) <= top.drive_uw
 }

@@ -1,9 +1,10 @@
+import ./boards { Board }
 import ./datasheets { Amplifier }
 import ./samples
 
 // The sample pair has 1,127,643 mΩ at the top of its band, and more everywhere else.
 fn judge_sample(crystal: Crystal, required: RequiredMargin = 5) -> Verdict {
-  judge(sweeps.sweep(crystal, samples.amplifier()), required)
+  judge(sweeps.sweep(crystal, samples.amplifier(), boards.bare), required)
 }
 
 test "a verdict gives the worst figures in the sweep" {
@@ -40,14 +41,15 @@ test "an amplifier that's too weak or too strong fails" {
     transconductance_na_per_v: each(100_000, 1_000_000_000),
   }
 
-  expect not judge(sweeps.sweep(samples.crystal(), amplifier), 5).meets_margin
+  expect not judge(sweeps.sweep(samples.crystal(), amplifier, boards.bare), 5).meets_margin
 }
 
 test "any pair gets a verdict that agrees with its own figures" (
   crystal: Crystal,
   amplifier: Amplifier,
+  board: Board,
   required: RequiredMargin,
 ) {
-  verdict = judge(sweeps.sweep(crystal, amplifier), required)
+  verdict = judge(sweeps.sweep(crystal, amplifier, board), required)
   expect verdict.passes == (verdict.margin >= required and verdict.drive_uw <= crystal.max_drive_uw)
 }

@@ -1,0 +1,10 @@
+// What a board adds to a pair. Every value is a whole number of the unit in its name.
+import json { Json }
+
+// From each end of the crystal to ground.
+pub type Stray = Int where 0 <= it <= 100_000
+
+pub data Board is Json { stray_ff: Stray = 0 }
+
+// The board of a request that gives no fields.
+pub const bare = Board {}
