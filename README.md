@@ -43,13 +43,24 @@ Every datasheet value is a whole number from 1 up, in the unit that ends its nam
 
 ## The circuit
 
-It's a Pierce oscillator with no series resistor. C1 and C2, from each pin to ground, are twice the crystal's load capacitance, or the pin's own capacitance if that's more. C0 is the shunt capacitance, Rm is the motional resistance, and V is `swing_mv`, the peak-to-peak swing at whichever pin swings more.
+It's a Pierce oscillator. Its legs C1 and C2, from each end of the crystal to ground, are twice the crystal's load capacitance, or the pin's capacitance plus the stray if that's more. The capacitor to fit is the leg less the pin and the stray. The crystal's load is Cs = C1·C2 / (C1 + C2). C0 is the shunt capacitance, Rm is the motional resistance, and V is `swing_mv`, the peak-to-peak swing at whichever pin swings more. With no series resistor:
 
     negative resistance = gm·C1·C2 / ((gm·C0)² + ω²·(C1·C2 + C0·C1 + C0·C2)²)
     margin              = negative resistance / Rm
-    drive level         = Rm · (ω·(C0 + C1·C2 / (C1 + C2))·V)² / 2
+    drive level         = Rm · (ω·(C0 + Cs)·V)² / 2
 
-Negative resistance and margin are rounded down, and drive level is rounded up. This is a first-order model, which hasn't been compared with a real board.
+A series resistor Rs sits between the output pin and the crystal. Cp is that pin's capacitance, and Cb = C2 − Cp is the rest of the leg, on the crystal's side.
+
+    d  = 1 + jω·Rs·Cp
+    Y1 = jω·C1
+    Y2 = jω·(Cb + Cp/d)
+    Z  = (Y1 + Y2 + gm/d) / (Y1·Y2)
+    negative resistance = −Re(Z / (1 + jω·C0·Z))
+    drive level         = unrounded drive with no resistor / (1 + Rs·Rm·(ω·Cb·(1 + C0/Cs))²)²
+
+At each point, that negative resistance counts as at least 0, and at most its value with no resistor.
+
+Negative resistance and margin are rounded down, and drive level and load are rounded up. This is a first-order model, which hasn't been compared with a real board.
 
 ## What's proved, and what isn't
 

@@ -2,7 +2,7 @@
 // plain model. The model takes only the two formulas from the program, which circuit.tests checks.
 import json
 import server/scenarios { Reply, anonymous, power_loss, start }
-import ./boards { Board, Stray }
+import ./boards { Board, SeriesResistor, Stray }
 import ./circuit
 import ./datasheets { Amplifier, Band, Crystal, Datasheet }
 import ./engineer { put_amplifier, put_crystal, rows_of, sheet_links }
@@ -47,9 +47,11 @@ fn Model.take_step(edit self, step: Step) {
 type Required = Int where it >= 100
 
 // What every request of a run asks for.
-data Asked { required: Required, stray: Stray = 0 }
+data Asked { required: Required, stray: Stray = 0, resistor: SeriesResistor = 0 }
 
-fn Asked.query(self) -> Text { "required_margin={hundredths(@required)}&stray_ff={@stray}" }
+fn Asked.query(self) -> Text {
+  "required_margin={hundredths(@required)}&stray_ff={@stray}&series_resistor_ohm={@resistor}"
+}
 
 data Figures { hz: Int, resistance: Int, margin: Int, drive: Int }
 
@@ -70,7 +72,8 @@ fn Model.expect_sheet(self, x: Part, u: Part, board: Board, sheet: Reply) {
   expect sheet.body.lines()[1..].map(line => Text(line))
     == figures_of(crystal.values, amplifier.values, board)
       .map(at => "{at.hz},{at.resistance},{hundredths(at.margin)},{at.drive}")
-  suffix = if board.stray_ff == 0 { "" } else { "_0ohm_{board.stray_ff}ff" }
+  (ohms, stray) = (board.series_resistor_ohm, board.stray_ff)
+  suffix = if ohms == 0 and stray == 0 { "" } else { "_{ohms}ohm_{stray}ff" }
   expect sheet.header("content-disposition")
     .contains("\"{x.name}-r{crystal.revision}_{u.name}-r{amplifier.revision}{suffix}.csv\"")
 }
@@ -109,6 +112,7 @@ fn Model.expect_verdict(self, x: Part, u: Part, asked: Asked, board: Board, row:
     ("max_drive_uw", "{max_drive}"),
     ("input_capacitor_ff", "{c1 - input}"),
     ("output_capacitor_ff", "{c2 - output}"),
+    ("series_resistor_ohm", "{board.series_resistor_ohm}"),
     ("stray_ff", "{asked.stray}"),
     ("load_ff", "{load}"),
     ("on_load", "{is_on_load}"),
@@ -125,7 +129,8 @@ fn Model.expect_verdict(self, x: Part, u: Part, asked: Asked, board: Board, row:
   ]
   expect (row[5] == "Passes") == (starts and is_gentle)
   expect row[5].contains("low margin") != starts and row[5].contains("overdriven") != is_gentle
-  expect row[6] == "{load.with_commas()} fF{if is_on_load { "" } else { ", off load" }}"
+  expect row[6] == "{board.series_resistor_ohm.with_commas()} Ω"
+  expect row[7] == "{load.with_commas()} fF{if is_on_load { "" } else { ", off load" }}"
 }
 
 fn Model.expect_served(self, asked: Asked) {
@@ -146,7 +151,7 @@ fn Model.expect_served(self, asked: Asked) {
   expect rows.size == 6 and rows[4..] == rows[..2]
   for i, x in Part.all {
     for j, u in Part.all {
-      board = Board { stray_ff: asked.stray }
+      board = Board { stray_ff: asked.stray, series_resistor_ohm: asked.resistor }
       @expect_verdict(x, u, asked, board, rows[2 * i + j])
       for path in ["/pairs/{x.name}/{u.name}/sweep.csv?{asked.query()}", links[2 * i + j]] {
         @expect_sheet(x, u, board, anonymous().get(path))
@@ -202,6 +207,6 @@ test "they agree on pairs that pass in just part of their band, and on values th
       :amplifier(:a, samples.amplifier_with_swing(3_000)),
       :amplifier(:a, Amplifier { ..samples.amplifier(), input_capacitance_ff: 20_000 }),
     ],
-    Asked { required: 2_819, stray: each(0, 11_500) },
+    Asked { required: 2_819, stray: each(0, 11_500), resistor: each(0, 1_000) },
   )
 }

@@ -128,7 +128,7 @@ spec fn are_for(answers: [Answer], pairs: [Pair]) -> Bool {
 }
 
 fn kept_or_swept(pair: Pair, criteria: Criteria) -> Answer {
-  board = Board { stray_ff: criteria.stray_ff }
+  board = Board { stray_ff: criteria.stray_ff, series_resistor_ohm: criteria.series_resistor_ohm }
 
   // allow(mass-assignment): the cache only reads back JSON that it wrote itself
   settings.Given<cached.Cache<Sweeper>>.get().ask(Setup { pair, board })

@@ -47,10 +47,30 @@ test "the stray comes off the capacitors, and too much pulls a crystal off load 
   })
 }
 
+test "a resistor lowers the drive, never raises the negative resistance, and can stop the loop" {
+  with_parts(() => {
+    expect_report("X16/U3", "passes=false meets_margin=true within_drive=false")
+    expect_report("X16/U3", "negative_resistance_mohm=1783835 margin=44.59 drive_uw=221")
+    expect_report("X16/U3", "series_resistor_ohm=0 stray_ff=0 load_ff=8000 on_load=true")
+
+    expect_report(
+      "X16/U3?series_resistor_ohm=1000",
+      "negative_resistance_mohm=1783835 drive_uw=185",
+    )
+    expect_report("X16/U3?series_resistor_ohm=5100", "passes=false margin=29.28 drive_uw=103")
+
+    huge = "X16/U3?series_resistor_ohm=100000"
+    expect_report(huge, "passes=false meets_margin=false within_drive=true")
+    expect_report(huge, "negative_resistance_mohm=0 margin=0.00 drive_uw=3")
+  })
+}
+
 test "a sheet's name gives its board, unless that's bare" {
   with_parts(() => {
     sheet = "/pairs/X16/U3/sweep.csv"
     expect file_name(anonymous().get("{sheet}?stray_ff=3000")) == "X16-r1_U3-r1_0ohm_3000ff.csv"
+    expect file_name(anonymous().get("{sheet}?series_resistor_ohm=47"))
+      == "X16-r1_U3-r1_47ohm_0ff.csv"
     expect file_name(anonymous().get(sheet)) == "X16-r1_U3-r1.csv"
     expect file_name(anonymous().get("{sheet}?stray_ff=0")) == "X16-r1_U3-r1.csv"
   })

@@ -36,9 +36,23 @@ pub fn negative_resistance_mohm(
   c0 = farads(crystal.shunt_capacitance_ff)
   c1 = farads(leg_ff(crystal, board, amplifier.input_capacitance_ff))
   c2 = farads(leg_ff(crystal, board, amplifier.output_capacitance_ff))
+  omega = tau * F64(frequency_hz)
   real = gm * c0
-  imaginary = tau * F64(frequency_hz) * (c1 * c2 + c0 * (c1 + c2))
-  ohms = gm * c1 * c2 / (real * real + imaginary * imaginary)
+  imaginary = omega * (c1 * c2 + c0 * (c1 + c2))
+  without_resistor = gm * c1 * c2 / (real * real + imaginary * imaginary)
+
+  // This is README.md's formula for a series resistor, multiplied out. The resistor lags the output
+  // against its pin's capacitance, and with no lag this is exactly the line above.
+  cp = farads(amplifier.output_capacitance_ff)
+  cb = beyond_resistor_farads(crystal, amplifier, board)
+  lag = omega * omega * F64(board.series_resistor_ohm) * cp
+  lagged_real = real - lag * (c1 * cb + c0 * (c1 + cb))
+  with_resistor =
+    (gm * c1 * c2 - lag * cp * c1 * c1) / (lagged_real * lagged_real + imaginary * imaginary)
+
+  // A resistor never counts as a help, and a loop that it has made lossy has no negative
+  // resistance.
+  ohms = with_resistor.clamp(0.0, without_resistor)
   (ohms * 1e3).floor().to_int() else panic("the datasheets' ranges keep it under 1e14")
 }
 
@@ -47,18 +61,32 @@ pub fn negative_resistance_mohm(
 pub fn drive_uw(crystal: Crystal, amplifier: Amplifier, board: Board, frequency_hz: Hertz) -> Int {
   c1 = farads(leg_ff(crystal, board, amplifier.input_capacitance_ff))
   c2 = farads(leg_ff(crystal, board, amplifier.output_capacitance_ff))
-  across_crystal = farads(crystal.shunt_capacitance_ff) + c1 * c2 / (c1 + c2)
+  c0 = farads(crystal.shunt_capacitance_ff)
+  load = c1 * c2 / (c1 + c2)
+  omega = tau * F64(frequency_hz)
 
   // The pins move in opposite directions, so the crystal's peak voltage is at most one pin's swing
   // from peak to peak.
   peak_volts = F64(amplifier.swing_mv) * 1e-3
-  peak_amps = tau * F64(frequency_hz) * across_crystal * peak_volts
+  peak_amps = omega * (c0 + load) * peak_volts
   watts = peak_amps * peak_amps / 2.0 * F64(crystal.motional_resistance_mohm) * 1e-3
-  (watts * 1e6).ceil().to_int() else panic("the datasheets' ranges keep it under 1e17")
+
+  // A series resistor divides that swing with the resistance of the network beyond it.
+  susceptance = omega * beyond_resistor_farads(crystal, amplifier, board) * (1.0 + c0 / load)
+  motional_ohms = F64(crystal.motional_resistance_mohm) * 1e-3
+  divider = 1.0 + F64(board.series_resistor_ohm) * motional_ohms * susceptance * susceptance
+  (watts * 1e6 / (divider * divider)).ceil().to_int()
+    else panic("the datasheets' ranges keep it under 1e17")
 }
 
 fn leg_ff(crystal: Crystal, board: Board, pin_ff: Femtofarads) -> Int {
   pin_ff + board.stray_ff + capacitor_to_fit_ff(crystal, board, pin_ff)
+}
+
+// The output leg, less the pin's own capacitance.
+fn beyond_resistor_farads(crystal: Crystal, amplifier: Amplifier, board: Board) -> F64 {
+  pin_ff = amplifier.output_capacitance_ff
+  farads(leg_ff(crystal, board, pin_ff) - pin_ff)
 }
 
 fn farads(femtofarads: Int) -> F64 { F64(femtofarads) * 1e-15 }

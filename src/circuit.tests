@@ -83,14 +83,48 @@ fn expect_matches_network(
 
   active = z1.plus(z2).plus(gm.times(z1).times(z2))
   milliohms = -1e3 * active.inverse().plus(z0.inverse()).inverse().re
-  resistance = F64(negative_resistance_mohm(crystal, amplifier, board, frequency_hz))
+  direct = Board { stray_ff: board.stray_ff }
+  resistance = F64(negative_resistance_mohm(crystal, amplifier, direct, frequency_hz))
   expect milliohms * (1.0 - 1e-12) - 1.0 < resistance <= milliohms * (1.0 + 1e-12)
 
   rms_volts = 2.0 * F64(amplifier.swing_mv) / 1e3 / F64(8.0).sqrt()
   rms_amps = rms_volts * z1.plus(z2).inverse().plus(z0.inverse()).im
   microwatts = rms_amps * rms_amps * F64(crystal.motional_resistance_mohm) * 1e3
-  drive = F64(drive_uw(crystal, amplifier, board, frequency_hz))
-  expect microwatts * (1.0 - 1e-12) <= drive and drive - 1.0 < microwatts * (1.0 + 1e-12)
+  expect_rounded_up(drive_uw(crystal, amplifier, direct, frequency_hz), microwatts)
+
+  // The resistor's formulas follow README.md term by term, where the code multiplies them out.
+  omega = tau * F64(frequency_hz)
+  rs = F64(board.series_resistor_ohm)
+  c0 = F64(crystal.shunt_capacitance_ff) / 1e15
+  (c1, c2) = (-1.0 / (omega * z1.im), -1.0 / (omega * z2.im))
+  cp = F64(amplifier.output_capacitance_ff) / 1e15
+  cb = F64(max(board.stray_ff, 2 * crystal.load_capacitance_ff - amplifier.output_capacitance_ff))
+    / 1e15
+  jw = Complex { re: 0.0, im: omega }
+  over_d = real(1.0).plus(jw.times(real(rs * cp))).inverse()
+  y1 = jw.times(real(c1))
+  y2 = jw.times(real(cb).plus(real(cp).times(over_d)))
+  z = y1.plus(y2).plus(gm.times(over_d)).times(y1.times(y2).inverse())
+  seen = real(1e3).times(z).times(real(1.0).plus(jw.times(real(c0)).times(z)).inverse())
+
+  // The floats' rounding goes by the whole impedance here, of which the real part may be a sliver.
+  slack = 1e-12 * (seen.re.abs() + seen.im.abs())
+  lagged = F64(negative_resistance_mohm(crystal, amplifier, board, frequency_hz))
+  expect 0.0 <= lagged <= resistance
+  expect min(-seen.re - slack - 1.0, resistance) <= lagged <= max(-seen.re + slack, 0.0)
+
+  rm = F64(crystal.motional_resistance_mohm) / 1e3
+  cs = c1 * c2 / (c1 + c2)
+  expect_rounded_up(
+    drive_uw(crystal, amplifier, board, frequency_hz),
+    microwatts / (1.0 + rs * rm * (omega * cb * (1.0 + c0 / cs)).powi(2)).powi(2),
+  )
+}
+
+fn real(re: F64) -> Complex { Complex { re, im: 0.0 } }
+
+fn expect_rounded_up(drive: Int, microwatts: F64) {
+  expect microwatts * (1.0 - 1e-12) <= F64(drive) and F64(drive) - 1.0 < microwatts * (1.0 + 1e-12)
 }
 
 test "any pair matches its network" (
@@ -117,8 +151,33 @@ test "every corner of the ranges matches its network" {
     swing_mv: each(1, 20_000),
   }
 
-  board = Board { stray_ff: each(0, 100_000) }
-  expect_matches_network(crystal, amplifier, board, each(1_000, 1_000_000_000))
+  frequency_hz = each(1_000, 1_000_000_000)
+  for stray_ff in [0, 100_000] {
+    for series_resistor_ohm in [0, 1, 10_000_000] {
+      expect_matches_network(
+        crystal,
+        amplifier,
+        Board { stray_ff, series_resistor_ohm },
+        frequency_hz,
+      )
+    }
+  }
+}
+
+// With most drawn values, a resistor leaves no negative resistance to compare.
+test "typical pairs match their networks with resistors of every size" {
+  amplifier = Amplifier {
+    ..samples.strong_amplifier(),
+    transconductance_na_per_v: each(25_000, 1_000_000, 10_000_000, 200_000_000),
+    output_capacitance_ff: each(1_000, 4_000, 20_000),
+  }
+
+  stray_ff = each(0, 3_000, 11_500, 30_000)
+  frequency_hz = each(32_768, 4_000_000, 16_000_000, 48_000_000)
+  for power in 0..=23 {
+    board = Board { stray_ff, series_resistor_ohm: 1 << power }
+    expect_matches_network(samples.crystal(), amplifier, board, frequency_hz)
+  }
 }
 
 // These are the formulas from before there were boards, operation for operation. Leave them as they

@@ -38,6 +38,7 @@ fn choose(_: Anyone, request: Request) -> Response {
           <label>Amplifiers <select name="amplifier" size="12" multiple required>{amplifiers}</select></label>
           <label>Required margin <input name="required_margin" type="number" min="1" step="0.01" value="{verdicts.usual_required_margin.text()}" required></label>
           <label>Stray capacitance, fF <input name="stray_ff" type="number" min="0" max="100000" value="0" required></label>
+          <label>Series resistor, Ω <input name="series_resistor_ohm" pattern="[0-9]+" value="0" required></label>
           <button>Compare</button>
         </form>
         """,
@@ -80,7 +81,7 @@ fn compare(_: Anyone, request: Request, selection: Selection) -> Response {
     """
       <p>A pair needs a margin of {criteria.required_margin.text()}. The stray capacitance is {criteria.stray_ff.with_commas()} fF from each end of the crystal. Each figure is the worst in the crystal's band. <a href="/">Choose other parts</a></p>
       <table>
-        <tr><th>Crystal</th><th>Amplifier</th><th>Negative resistance</th><th>Margin</th><th>Drive level</th><th>Result</th><th>Load</th><th>Sweep</th></tr>
+        <tr><th>Crystal</th><th>Amplifier</th><th>Negative resistance</th><th>Margin</th><th>Drive level</th><th>Result</th><th>Series resistor</th><th>Load</th><th>Sweep</th></tr>
         {rows}
       </table>
       <p id="notice" role="status"></p>
@@ -112,6 +113,7 @@ fn row(answer: Answer, required: RequiredMargin) -> Html {
       <td>{verdict.margin.text()}</td>
       <td>{verdict.drive_uw} of {verdict.max_drive_uw} µW</td>
       {outcome(verdict.meets_margin, verdict.within_drive)}
+      <td>{answer.sweep.board.series_resistor_ohm.with_commas()} Ω</td>
       {load(answer.sweep)}
       <td>{sheet_link(pair, answer.sweep.board)}</td>
     </tr>
@@ -131,7 +133,7 @@ fn sheet_link(pair: Pair, board: Board) -> Html {
   if board == boards.bare {
     "<a href=\"/pairs/{pair.crystal_part}/{pair.amplifier_part}/sweep.csv\">CSV</a>"
   } else {
-    "<a href=\"/pairs/{pair.crystal_part}/{pair.amplifier_part}/sweep.csv?stray_ff={board.stray_ff}\">CSV</a>"
+    "<a href=\"/pairs/{pair.crystal_part}/{pair.amplifier_part}/sweep.csv?series_resistor_ohm={board.series_resistor_ohm}&amp;stray_ff={board.stray_ff}\">CSV</a>"
   }
 }
 

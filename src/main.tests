@@ -110,7 +110,7 @@ test "a pair's report has its revisions, its verdict and the capacitors to fit" 
         `"passes":true,"meets_margin":true,"within_drive":true,"negative_resistance_mohm":1127643`,
         `"margin":28.19,"required_margin":5.00,"drive_uw":8,"max_drive_uw":100`,
         `"input_capacitor_ff":11000,"output_capacitor_ff":12000`,
-        `"stray_ff":0,"load_ff":8000,"on_load":true}`,
+        `"series_resistor_ohm":0,"stray_ff":0,"load_ff":8000,"on_load":true}`,
       ].join(",")
     expect report.header("cache-control").contains("no-store")
   })
@@ -307,6 +307,7 @@ test "the first page offers every part, and the board's fields" {
     form = anonymous().get("/").body
     expect form.contains("<option>X1</option>") and form.contains("<option>U1</option>")
     expect form.contains(`<input name="stray_ff"`)
+    expect form.contains(`<input name="series_resistor_ohm"`)
   })
 }
 
@@ -318,14 +319,17 @@ test "a comparison has a row for each crystal with each amplifier" {
 
     page = anonymous().get("/compare?crystal=X1&crystal=X2&amplifier=U1&amplifier=U2")
     expect rows_of(page) == [
-      ["X1 rev 1", "U1 rev 1", "1,127.643 Ω", "28.19", "8 of 100 µW", "Passes", "8,000 fF", "CSV"],
+      [
+        "X1 rev 1", "U1 rev 1", "1,127.643 Ω", "28.19", "8 of 100 µW", "Passes", "0 Ω", "8,000 fF",
+        "CSV",
+      ],
       [
         "X1 rev 1", "U2 rev 1", "1,127.643 Ω", "28.19", "182 of 100 µW", "Fails: overdriven",
-        "8,000 fF", "CSV",
+        "0 Ω", "8,000 fF", "CSV",
       ],
       [
         "X2 rev 2", "U1 rev 1", "1,127.643 Ω", "2.81", "73 of 100 µW", "Fails: low margin",
-        "8,000 fF", "CSV",
+        "0 Ω", "8,000 fF", "CSV",
       ],
       [
         "X2 rev 2",
@@ -334,6 +338,7 @@ test "a comparison has a row for each crystal with each amplifier" {
         "2.81",
         "1820 of 100 µW",
         "Fails: low margin and overdriven",
+        "0 Ω",
         "8,000 fF",
         "CSV",
       ],

@@ -25,6 +25,7 @@ data Report is Json {
   verdict: Flat<Verdict>,
   input_capacitor_ff: Int,
   output_capacitor_ff: Int,
+  series_resistor_ohm: Int,
   stray_ff: Int,
   load_ff: Int,
   on_load: Bool,
@@ -68,6 +69,7 @@ fn show(
     output_capacitor_ff: circuit.capacitor_to_fit_ff(
       pair.crystal.values, board, pair.amplifier.values.output_capacitance_ff,
     ),
+    series_resistor_ohm: board.series_resistor_ohm,
     stray_ff: board.stray_ff,
     load_ff: circuit.load_ff(pair.crystal.values, pair.amplifier.values, board),
     on_load: circuit.is_on_load(pair.crystal.values, pair.amplifier.values, board),
@@ -103,7 +105,12 @@ fn download(
   // The name has the revisions and the board, since the file will outlast the request.
   pair = answer.pair
   board = answer.sweep.board
-  suffix = if board == boards.bare { "" } else { "_0ohm_{board.stray_ff}ff" }
+  suffix = if board == boards.bare {
+    ""
+  } else {
+    "_{board.series_resistor_ohm}ohm_{board.stray_ff}ff"
+  }
+
   name = "{crystal}-r{pair.crystal.revision}_{amplifier}-r{pair.amplifier.revision}{suffix}.csv"
   never_stored(sheets.download(name, sheet))
 }

@@ -3,12 +3,13 @@ import error
 import format
 import url
 import server/http { Request }
-import ./boards { Stray }
+import ./boards { SeriesResistor, Stray }
 import ./verdicts { RequiredMargin }
 
 pub data Criteria is http.Query {
   required_margin: RequiredMargin = verdicts.usual_required_margin,
   stray_ff: Stray = 0,
+  series_resistor_ohm: SeriesResistor = 0,
 }
 
 // The library refuses a bad or repeated field, but ignores one that `T` doesn't have. A misspelled

@@ -42,7 +42,9 @@ test "a bad, empty or repeated field is refused by name" {
   with_pair(() => {
     for query in [
       "stray_ff=100001", "stray_ff=-1", "stray_ff=auto", "stray_ff=", "stray_ff=1&stray_ff=1",
-      "required_margin=0.99", "required_margin=", "required_margin=6&required_margin=6",
+      "series_resistor_ohm=10000001", "series_resistor_ohm=4.7", "series_resistor_ohm=-1",
+      "series_resistor_ohm=", "series_resistor_ohm=1&series_resistor_ohm=2", "required_margin=0.99",
+      "required_margin=", "required_margin=6&required_margin=6",
     ] {
       expect_refused(query, query.cut('=').0)
     }
@@ -51,6 +53,7 @@ test "a bad, empty or repeated field is refused by name" {
 
 test "an unknown field is refused by name, wherever it is" {
   with_pair(() => {
+    expect_refused("series_resistor=5600", "series_resistor")
     expect_refused("required-margin=10", "required-margin")
     expect_refused("required_margin=10&Required_margin=10", "Required_margin")
     expect_refused("margin&required_margin=10", "margin")
@@ -63,7 +66,10 @@ test "an unknown field is refused by name, wherever it is" {
 
 test "a known field is taken, even with escapes in its name or spare separators" {
   with_pair(() => {
-    for query in ["", "required_margin=10", "stray_ff=100000", "&required%5Fmargin=10&"] {
+    for query in [
+      "", "required_margin=10", "stray_ff=100000", "series_resistor_ohm=10000000",
+      "&required%5Fmargin=10&",
+    ] {
       expect ask_all(query).all(reply => reply.status() == 200)
     }
 

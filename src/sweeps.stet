@@ -39,7 +39,7 @@ pub fn sweep(crystal: Crystal, amplifier: Amplifier, board: Board) -> Sweep {
       and point.drive_uw == circuit.drive_uw(crystal, amplifier, board, point.frequency_hz)
   }
 
-  // It reaches both edges of the band. A pair is at its worst at the top one.
+  // It reaches both edges of the band. With no resistor, a pair is at its worst at the top one.
   claim result.points[0].frequency_hz == crystal.band.low_hz
   claim result.points[result.points.size - 1].frequency_hz == crystal.band.high_hz
 

@@ -24,12 +24,13 @@ test "any pair can be swept, and read back from JSON" (
   expect json.decode<Sweep>(json.encode(swept)) == swept
 }
 
-test "no frequency between the points is worse than the top of the band" (
+test "with no resistor, no frequency between the points is worse than the top of the band" (
   crystal: Crystal,
   amplifier: Amplifier,
-  board: Board,
+  stray_ff: boards.Stray,
   offset: u32,
 ) {
+  board = Board { stray_ff }
   top = sweep(crystal, amplifier, board).points.last() else panic("a sweep has a point")
   hz = crystal.band.low_hz + Int(offset) % (crystal.band.high_hz - crystal.band.low_hz + 1)
   expect circuit.negative_resistance_mohm(crystal, amplifier, board, hz)
