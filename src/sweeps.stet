@@ -43,20 +43,28 @@ pub fn sweep(crystal: Crystal, amplifier: Amplifier, board: Board) -> Sweep {
   claim result.points[0].frequency_hz == crystal.band.low_hz
   claim result.points[result.points.size - 1].frequency_hz == crystal.band.high_hz
 
-  points = frequencies(crystal.band).map(frequency_hz => Point {
+  points = frequencies(crystal.band).map(hz => point_at(crystal, amplifier, board, hz))
+  Sweep { crystal, amplifier, board, points }
+}
+
+pub fn point_at(
+  crystal: Crystal,
+  amplifier: Amplifier,
+  board: Board,
+  frequency_hz: Hertz,
+) -> Point {
+  Point {
     frequency_hz,
     negative_resistance_mohm: circuit.negative_resistance_mohm(
       crystal, amplifier, board, frequency_hz,
     ),
     drive_uw: circuit.drive_uw(crystal, amplifier, board, frequency_hz),
-  })
-
-  Sweep { crystal, amplifier, board, points }
+  }
 }
 
 // Spreads the points evenly. A narrow band has fewer, one at each whole hertz, so that none
 // repeats.
-fn frequencies(band: Band) -> List<Hertz> {
+pub fn frequencies(band: Band) -> List<Hertz> {
   claim result.size >= 1 and result[0] == band.low_hz and result[result.size - 1] == band.high_hz
   claim every hz in result { band.low_hz <= hz <= band.high_hz }
   claim every i in 1..result.size { result[i - 1] < result[i] }

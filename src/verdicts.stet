@@ -80,11 +80,20 @@ pub fn judge(sweep: Sweep, required: RequiredMargin) -> Verdict {
   }
 }
 
-// Rounds down, so that 4.999 doesn't meet a factor of 5.
+// A sweep passes if each of its points does.
+pub fn passes_at(crystal: Crystal, point: Point, required: RequiredMargin) -> Bool {
+  margin_of(crystal, point) >= required and point.drive_uw <= crystal.max_drive_uw
+}
+
 pub fn margin_at(sweep: Sweep, point: Point) -> Margin {
   claim is_margin(result, point.negative_resistance_mohm, sweep.crystal)
 
-  Margin.units(100 * point.negative_resistance_mohm / sweep.crystal.motional_resistance_mohm)
+  margin_of(sweep.crystal, point)
+}
+
+// Rounds down, so that 4.999 doesn't meet a factor of 5.
+fn margin_of(crystal: Crystal, point: Point) -> Margin {
+  Margin.units(100 * point.negative_resistance_mohm / crystal.motional_resistance_mohm)
 }
 
 // The margin is the negative resistance over the motional resistance, to the hundredth at or below.
