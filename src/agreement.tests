@@ -1,5 +1,6 @@
 // Draws datasheets and revisions, and compares the report, the sheet and the comparison with one
-// plain model. The model takes only the two formulas from the program, which circuit.tests checks.
+// plain model. The model takes only the two formulas and the list of resistors from the program,
+// which circuit.tests and resistors.tests check.
 import json
 import server/scenarios { Reply, anonymous, power_loss, start }
 import ./boards { Board, SeriesResistor, Stray }
@@ -7,6 +8,7 @@ import ./circuit
 import ./datasheets { Amplifier, Band, Crystal, Datasheet }
 import ./engineer { put_amplifier, put_crystal, rows_of, sheet_links }
 import ./main
+import ./resistors
 import ./samples
 
 with scenarios
@@ -46,11 +48,12 @@ fn Model.take_step(edit self, step: Step) {
 // A margin is in hundredths here.
 type Required = Int where it >= 100
 
-// What every request of a run asks for.
-data Asked { required: Required, stray: Stray = 0, resistor: SeriesResistor = 0 }
+// What every request of a run asks for. A resistor of none is `auto`.
+data Asked { required: Required, stray: Stray, resistor: SeriesResistor? }
 
 fn Asked.query(self) -> Text {
-  "required_margin={hundredths(@required)}&stray_ff={@stray}&series_resistor_ohm={@resistor}"
+  resistor = @resistor.map(ohms => "{ohms}") else "auto"
+  "required_margin={hundredths(@required)}&stray_ff={@stray}&series_resistor_ohm={resistor}"
 }
 
 data Figures { hz: Int, resistance: Int, margin: Int, drive: Int }
@@ -63,6 +66,17 @@ fn figures_of(crystal: Crystal, amplifier: Amplifier, board: Board) -> List<Figu
     margin = 100 * resistance / crystal.motional_resistance_mohm
     Figures { hz, resistance, margin, drive: circuit.drive_uw(crystal, amplifier, board, hz) }
   })
+}
+
+fn board_for(crystal: Crystal, amplifier: Amplifier, asked: Asked) -> Board {
+  series_resistor_ohm = asked.resistor
+    else resistors.candidates.first_where(series_resistor_ohm => {
+      figures_of(crystal, amplifier, Board { stray_ff: asked.stray, series_resistor_ohm })
+        .all(at => at.margin >= asked.required and at.drive <= crystal.max_drive_uw)
+    })
+    else 0
+
+  Board { stray_ff: asked.stray, series_resistor_ohm }
 }
 
 fn hundredths(n: Int) -> Text { "{n / 100}.{(n % 100).zero_pad(2)}" }
@@ -129,7 +143,13 @@ fn Model.expect_verdict(self, x: Part, u: Part, asked: Asked, board: Board, row:
   ]
   expect (row[5] == "Passes") == (starts and is_gentle)
   expect row[5].contains("low margin") != starts and row[5].contains("overdriven") != is_gentle
-  expect row[6] == "{board.series_resistor_ohm.with_commas()} Ω"
+  remark = if asked.resistor is none and not (starts and is_gentle) {
+    ", no resistor helps"
+  } else {
+    ""
+  }
+
+  expect row[6] == "{board.series_resistor_ohm.with_commas()} Ω{remark}"
   expect row[7] == "{load.with_commas()} fF{if is_on_load { "" } else { ", off load" }}"
 }
 
@@ -151,7 +171,7 @@ fn Model.expect_served(self, asked: Asked) {
   expect rows.size == 6 and rows[4..] == rows[..2]
   for i, x in Part.all {
     for j, u in Part.all {
-      board = Board { stray_ff: asked.stray, series_resistor_ohm: asked.resistor }
+      board = board_for(@crystals[x].values, @amplifiers[u].values, asked)
       @expect_verdict(x, u, asked, board, rows[2 * i + j])
       for path in ["/pairs/{x.name}/{u.name}/sweep.csv?{asked.query()}", links[2 * i + j]] {
         @expect_sheet(x, u, board, anonymous().get(path))
@@ -207,6 +227,6 @@ test "they agree on pairs that pass in just part of their band, and on values th
       :amplifier(:a, samples.amplifier_with_swing(3_000)),
       :amplifier(:a, Amplifier { ..samples.amplifier(), input_capacitance_ff: 20_000 }),
     ],
-    Asked { required: 2_819, stray: each(0, 11_500), resistor: each(0, 1_000) },
+    Asked { required: 2_819, stray: each(0, 11_500), resistor: each(some(0), some(1_000), none) },
   )
 }

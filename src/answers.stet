@@ -1,17 +1,21 @@
-// Gives routes the sweep of a pair's current datasheets, and keeps it until either one is revised.
+// Gives routes the sweep of a pair's current datasheets on the board that they ask for. It keeps
+// each sweep, and each search for a resistor, until either datasheet is revised.
 import error
 import json { Json }
 import settings
 import server/cached
 import server/saved_state { Database }
-import ./boards { Board }
+import ./boards { Board, SeriesResistor, Stray }
 import ./datasheets { Amplifier, Crystal, Datasheet }
 import ./queries { Criteria }
+import ./resistors
 import ./state { database, State }
 import ./sweeps { Sweep }
+import ./verdicts { RequiredMargin }
 
-// One revision of a crystal, with one of an amplifier. It's in the cache's key, so a revision needs
-// no step to discard a sweep: nobody asks for the old key again, and its entry is evicted in time.
+// One revision of a crystal, with one of an amplifier. It's in the caches' keys, so a revision
+// needs no step to discard a sweep: nobody asks for the old key again, and its entry is evicted in
+// time.
 pub data Pair is Json {
   crystal_part: Text,
   crystal: Datasheet<Crystal>,
@@ -64,7 +68,31 @@ fn swept(pair: Pair, board: Board) -> Answer {
   Answer { pair, sweep: sweeps.sweep(pair.crystal.values, pair.amplifier.values, board) }
 }
 
-pub fn new_cache() -> cached.Cache<Sweeper> { cached.new(Sweeper {}) }
+// The key that a chosen resistor is kept under.
+pub data Search is Json { pair: Pair, stray_ff: Stray, required: RequiredMargin }
+
+pub type Searcher {}
+
+pub Searcher is cached.Source {
+  name = "searches"
+  ttl = forever
+
+  fn answer(self, search: Search) -> SeriesResistor {
+    pair = search.pair
+    Log.line(
+      "choosing a resistor for crystal {pair.crystal_part} revision {pair.crystal.revision} with amplifier {pair.amplifier_part} revision {pair.amplifier.revision}"
+    )
+    resistors.choose(pair.crystal.values, pair.amplifier.values, search.stray_ff, search.required)
+  }
+}
+
+// A search keeps only the resistor. So `auto` shares its sweep with a request for that resistor by
+// number, and with `auto` by another factor.
+pub type Caches { sweeps: cached.Cache<Sweeper>, searches: cached.Cache<Searcher> }
+
+pub fn new_caches() -> Caches {
+  Caches { sweeps: cached.new(Sweeper {}), searches: cached.new(Searcher {}) }
+}
 
 pub fn for_pair(crystal: Text, amplifier: Text, criteria: Criteria) -> Answer {
   // The answer is for these two parts, as the store held them when it was last read.
@@ -128,10 +156,16 @@ spec fn are_for(answers: [Answer], pairs: [Pair]) -> Bool {
 }
 
 fn kept_or_swept(pair: Pair, criteria: Criteria) -> Answer {
-  board = Board { stray_ff: criteria.stray_ff, series_resistor_ohm: criteria.series_resistor_ohm }
+  caches = settings.Given<Caches>.get()
+  stray_ff = criteria.stray_ff
+  series_resistor_ohm = match criteria.series_resistor_ohm {
+    :ohms(ohms) => ohms
+    // allow(mass-assignment): the cache only reads back JSON that it wrote itself
+    :auto => caches.searches.ask(Search { pair, stray_ff, required: criteria.required_margin })
+  }
 
   // allow(mass-assignment): the cache only reads back JSON that it wrote itself
-  settings.Given<cached.Cache<Sweeper>>.get().ask(Setup { pair, board })
+  caches.sweeps.ask(Setup { pair, board: Board { stray_ff, series_resistor_ohm } })
 }
 
 pub fn current_pairs(crystals: [Text], amplifiers: [Text]) -> List<Pair> {

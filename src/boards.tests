@@ -1,16 +1,43 @@
 // Worked examples of pairs on their boards, through the running server.
-import server/scenarios { Reply, anonymous }
-import ./engineer { put_amplifier, put_crystal, rows_of }
+import server/scenarios { Reply, anonymous, checkpoint, day, wait }
+import ./datasheets { Amplifier, Band, Crystal }
+import ./engineer { put_amplifier, put_crystal, rows_of, sheet_links }
 import ./main
 import ./samples
 
 with scenarios
 
 fn with_parts(scenario: fn()) {
+  x25 = Crystal {
+    band: Band { low_hz: 24_997_500, high_hz: 25_002_500 },
+    motional_resistance_mohm: 50_000,
+    shunt_capacitance_ff: 2_000,
+    load_capacitance_ff: 10_000,
+    max_drive_uw: 200,
+  }
+
+  w32 = Crystal {
+    band: Band { low_hz: 32_765, high_hz: 32_771 },
+    motional_resistance_mohm: 70_000_000,
+    shunt_capacitance_ff: 1_200,
+    load_capacitance_ff: 12_500,
+    max_drive_uw: 1,
+  }
+
+  rtc = Amplifier {
+    transconductance_na_per_v: 25_000,
+    input_capacitance_ff: 5_000,
+    output_capacitance_ff: 5_000,
+    swing_mv: 3_300,
+  }
+
   scenarios.run(main.main, () => {
     expect put_crystal("X16", samples.crystal()).status() == 201
     expect put_amplifier("U1", samples.amplifier()).status() == 201
     expect put_amplifier("U3", samples.strong_amplifier()).status() == 201
+    expect put_crystal("X25", x25).status() == 201
+    expect put_crystal("W32", w32).status() == 201
+    expect put_amplifier("RTC", rtc).status() == 201
     scenario()
   })
 }
@@ -73,5 +100,106 @@ test "a sheet's name gives its board, unless that's bare" {
       == "X16-r1_U3-r1_47ohm_0ff.csv"
     expect file_name(anonymous().get(sheet)) == "X16-r1_U3-r1.csv"
     expect file_name(anonymous().get("{sheet}?stray_ff=0")) == "X16-r1_U3-r1.csv"
+  })
+}
+
+test "auto gives the report of the smallest resistor that passes, or else that of none" {
+  with_parts(() => {
+    x16 = "X16/U3?series_resistor_ohm=auto"
+    expect_report(x16, "passes=true series_resistor_ohm=5600")
+    expect_report(x16, "negative_resistance_mohm=993963 margin=24.84 drive_uw=97")
+    expect anonymous().get("/pairs/{x16}").body
+      == anonymous().get("/pairs/X16/U3?series_resistor_ohm=5600").body
+
+    expect_report(
+      "X16/U1?series_resistor_ohm=auto",
+      "passes=true series_resistor_ohm=0 margin=28.19 drive_uw=8",
+    )
+
+    x25 = "X25/U3?series_resistor_ohm=auto"
+    expect_report(x25, "passes=true series_resistor_ohm=2700")
+    expect_report(x25, "negative_resistance_mohm=278681 margin=5.57 drive_uw=195")
+    expect_report(
+      "{x25}&required_margin=10",
+      "passes=false series_resistor_ohm=0 margin=13.14 drive_uw=968",
+    )
+
+    expect_report(
+      "W32/RTC?series_resistor_ohm=auto",
+      "passes=true series_resistor_ohm=560000 margin=10.29 drive_uw=1",
+    )
+  })
+}
+
+test "a sheet has the sweep for the resistor that auto chooses, by the sheet's own factor" {
+  with_parts(() => {
+    sheet = anonymous().get("/pairs/X16/U3/sweep.csv?series_resistor_ohm=auto")
+    expect file_name(sheet) == "X16-r1_U3-r1_5600ohm_0ff.csv"
+    lines = sheet.body.lines()
+    expect lines.size == 202
+    expect lines[1] == "15998400,994868,24.87,97" and lines[201] == "16001600,993963,24.84,97"
+
+    x25 = "/pairs/X25/U3/sweep.csv?series_resistor_ohm=auto"
+    expect file_name(anonymous().get(x25)) == "X25-r1_U3-r1_2700ohm_0ff.csv"
+    expect file_name(anonymous().get("{x25}&required_margin=10")) == "X25-r1_U3-r1.csv"
+  })
+}
+
+test "a comparison chooses each row's resistor, and chooses again after a revision" {
+  with_parts(() => {
+    query = "crystal=X16&crystal=X25&amplifier=U3&series_resistor_ohm=auto&required_margin=10"
+    page = anonymous().get("/compare?{query}")
+    expect rows_of(page).map(row => row[5..7].join("; "))
+      == ["Passes; 5,600 Ω", "Fails: overdriven; 0 Ω, no resistor helps"]
+    sheet = anonymous().get(sheet_links(page)[0])
+    expect file_name(sheet) == "X16-r1_U3-r1_5600ohm_0ff.csv"
+    expect sheet.body.lines()[201] == "16001600,993963,24.84,97"
+
+    live = anonymous().stream("/compare/events?{query}")
+    expect live.next(2s).contains("changed")
+    _ = put_crystal("X16", Crystal { ..samples.crystal(), max_drive_uw: 150 })
+    expect live.next(2s).contains("changed")
+    expect rows_of(anonymous().get("/compare?{query}"))[0][..7]
+      == ["X16 rev 2", "U3 rev 1", "1,783.835 Ω", "44.59", "149 of 150 µW", "Passes", "2,400 Ω"]
+    expect_report(
+      "X16/U3?series_resistor_ohm=auto",
+      "crystal_revision=2 passes=true series_resistor_ohm=2400 margin=44.59 drive_uw=149",
+    )
+  })
+}
+
+// Returns how many searches and sweeps the request took.
+fn work_for(path: Str) -> (Int, Int) {
+  since = checkpoint()
+  expect anonymous().get(path).status() == 200
+  lines = since.log_lines()
+  (lines.count(line => line.contains("choosing")), lines.count(line => line.contains("sweeping")))
+}
+
+test "no search or sweep is repeated, on any route, until a datasheet is revised" {
+  with_parts(() => {
+    auto = "series_resistor_ohm=auto"
+    expect work_for("/pairs/X16/U3?{auto}") == (1, 1)
+    expect work_for("/pairs/X16/U3?{auto}&required_margin=10") == (1, 0)
+    expect work_for("/pairs/X16/U3?{auto}&stray_ff=3000") == (1, 1)
+    expect work_for("/pairs/X25/U3?{auto}&required_margin=10") == (1, 1)
+
+    wait(day * 400, jumps: 2)
+    for path in [
+      "/pairs/X16/U3?{auto}",
+      "/pairs/X16/U3?stray_ff=0&required_margin=5.0&{auto}",
+      "/pairs/X16/U3?series_resistor_ohm=5600&required_margin=7",
+      "/pairs/X16/U3/sweep.csv?{auto}&stray_ff=3000",
+      "/pairs/X25/U3",
+      "/compare?crystal=X16&crystal=X25&amplifier=U3&{auto}&required_margin=10",
+    ] {
+      expect (path, work_for(path)) == (path, (0, 0))
+    }
+
+    _ = put_crystal("X16", samples.crystal_with_resistance(41))
+    expect work_for("/compare?crystal=X16&crystal=X25&amplifier=U3&{auto}&required_margin=10")
+      == (1, 1)
+    _ = put_amplifier("U3", samples.amplifier())
+    expect work_for("/pairs/X16/U3?{auto}&required_margin=10") == (1, 1)
   })
 }

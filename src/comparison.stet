@@ -38,7 +38,7 @@ fn choose(_: Anyone, request: Request) -> Response {
           <label>Amplifiers <select name="amplifier" size="12" multiple required>{amplifiers}</select></label>
           <label>Required margin <input name="required_margin" type="number" min="1" step="0.01" value="{verdicts.usual_required_margin.text()}" required></label>
           <label>Stray capacitance, fF <input name="stray_ff" type="number" min="0" max="100000" value="0" required></label>
-          <label>Series resistor, Ω <input name="series_resistor_ohm" pattern="[0-9]+" value="0" required></label>
+          <label>Series resistor, Ω or “auto” <input name="series_resistor_ohm" pattern="auto|[0-9]+" value="0" required></label>
           <button>Compare</button>
         </form>
         """,
@@ -75,7 +75,7 @@ fn compare(_: Anyone, request: Request, selection: Selection) -> Response {
   selection.check(request)
   criteria = selection.criteria.value
   rows = answers.for_pairs(selection.crystal, selection.amplifier, criteria)
-    .map(answer => row(answer, criteria.required_margin))
+    .map(answer => row(answer, criteria))
   document(
     "Oscillator margins",
     """
@@ -102,9 +102,15 @@ fn watch(_: Anyone, edit out: http.Stream, request: Request, selection: Selectio
 
 type Ohms = Decimal(3)
 
-fn row(answer: Answer, required: RequiredMargin) -> Html {
+fn row(answer: Answer, criteria: Criteria) -> Html {
   pair = answer.pair
-  verdict = verdicts.judge(answer.sweep, required)
+  verdict = verdicts.judge(answer.sweep, criteria.required_margin)
+  remark = if criteria.series_resistor_ohm is :auto and not verdict.passes {
+    ", no resistor helps"
+  } else {
+    ""
+  }
+
   """
     <tr>
       <td>{pair.crystal_part} rev {pair.crystal.revision}</td>
@@ -113,7 +119,7 @@ fn row(answer: Answer, required: RequiredMargin) -> Html {
       <td>{verdict.margin.text()}</td>
       <td>{verdict.drive_uw} of {verdict.max_drive_uw} µW</td>
       {outcome(verdict.meets_margin, verdict.within_drive)}
-      <td>{answer.sweep.board.series_resistor_ohm.with_commas()} Ω</td>
+      <td>{answer.sweep.board.series_resistor_ohm.with_commas()} Ω{remark}</td>
       {load(answer.sweep)}
       <td>{sheet_link(pair, answer.sweep.board)}</td>
     </tr>

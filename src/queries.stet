@@ -9,7 +9,24 @@ import ./verdicts { RequiredMargin }
 pub data Criteria is http.Query {
   required_margin: RequiredMargin = verdicts.usual_required_margin,
   stray_ff: Stray = 0,
-  series_resistor_ohm: SeriesResistor = 0,
+  series_resistor_ohm: ResistorChoice = :ohms(0),
+}
+
+pub type ResistorChoice = auto | ohms(SeriesResistor)
+
+pub ResistorChoice is Shown, FromText {
+  misfit = "must be auto, or a whole number from 0 to 10000000"
+
+  fn text(self) -> Text {
+    match self {
+      :auto => "auto"
+      :ohms(ohms) => "{ohms}"
+    }
+  }
+
+  fn read(text: Str) -> ResistorChoice? {
+    if text == "auto" { :auto } else { :ohms(try SeriesResistor.of(try text.to_int())) }
+  }
 }
 
 // The library refuses a bad or repeated field, but ignores one that `T` doesn't have. A misspelled

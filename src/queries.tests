@@ -43,6 +43,7 @@ test "a bad, empty or repeated field is refused by name" {
     for query in [
       "stray_ff=100001", "stray_ff=-1", "stray_ff=auto", "stray_ff=", "stray_ff=1&stray_ff=1",
       "series_resistor_ohm=10000001", "series_resistor_ohm=4.7", "series_resistor_ohm=-1",
+      "series_resistor_ohm=Auto", "series_resistor_ohm=auto&series_resistor_ohm=auto",
       "series_resistor_ohm=", "series_resistor_ohm=1&series_resistor_ohm=2", "required_margin=0.99",
       "required_margin=", "required_margin=6&required_margin=6",
     ] {
@@ -68,7 +69,7 @@ test "a known field is taken, even with escapes in its name or spare separators"
   with_pair(() => {
     for query in [
       "", "required_margin=10", "stray_ff=100000", "series_resistor_ohm=10000000",
-      "&required%5Fmargin=10&",
+      "series_resistor_ohm=auto", "&required%5Fmargin=10&",
     ] {
       expect ask_all(query).all(reply => reply.status() == 200)
     }
