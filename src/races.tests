@@ -2,6 +2,7 @@
 import tasks
 import server/cached
 import server/scenarios { Reply, anonymous, wait }
+import ./datasheets { Crystal }
 import ./engineer { put_amplifier, put_crystal, rows_of }
 import ./main
 import ./samples
@@ -96,5 +97,59 @@ test "a comparison drops a finished row if its crystal is revised while a later 
 
     expect rows_of(page).map(row => (row[0], row[3]))
       == [("X1 rev 2", "2.81"), ("X2 rev 1", "28.19")]
+  })
+}
+
+// The search takes the first second, and the sweep the next.
+test "a resistor that was chosen for an older revision isn't served" {
+  (path, shown) = each(
+    ("/pairs/X1/U3?", `"series_resistor_ohm":2400`),
+    ("/pairs/X1/U3/sweep.csv?", "X1-r2_U3-r1_2400ohm_0ff.csv"),
+    ("/compare?crystal=X1&amplifier=U3&", "2,400 Ω"),
+  )
+
+  with_slow_sweeps(() => {
+    _ = put_amplifier("U3", samples.strong_amplifier())
+    auto = "{path}series_resistor_ohm=auto"
+    is_kept = each(false, true)
+    if is_kept { expect anonymous().get(auto).status() == 200 }
+
+    delay = each(500ms, 1500ms)
+    (reply, _) = tasks.all(
+      () => anonymous().get(auto),
+      () => {
+        wait(delay)
+        _ = put_crystal("X1", Crystal { ..samples.crystal(), max_drive_uw: 150 })
+      },
+    )
+
+    expect reply.contains(shown) and reply.body == anonymous().get(auto).body
+  })
+}
+
+test "engineers who ask about one pair on different boards at once each get their own" {
+  with_slow_sweeps(() => {
+    _ = put_amplifier("U3", samples.strong_amplifier())
+
+    // Each query, with the resistor, the stray and the drive level that it should get.
+    cases = [
+      ("", (0, 0, 221)),
+      ("series_resistor_ohm=1000", (1_000, 0, 185)),
+      ("stray_ff=1000", (0, 1_000, 221)),
+      ("series_resistor_ohm=auto", (5_600, 0, 97)),
+      ("series_resistor_ohm=auto&stray_ff=1000", (5_600, 1_000, 97)),
+      ("series_resistor_ohm=auto&required_margin=25", (0, 0, 221)),
+    ]
+
+    simulate(only: [], () => {
+      _ = tasks.map(cases, ((query, figures)) => {
+        report = anonymous().get("/pairs/X1/U3?{query}")
+        expect (
+          report.int_at("series_resistor_ohm"),
+          report.int_at("stray_ff"),
+          report.int_at("drive_uw"),
+        ) == figures
+      })
+    })
   })
 }

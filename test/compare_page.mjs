@@ -7,7 +7,7 @@ import { setImmediate as settle } from "node:timers/promises";
 import vm from "node:vm";
 
 const origin = process.env.URL;
-const query = "?crystal=X1&amplifier=U1&required_margin=10";
+const query = "?crystal=X1&amplifier=U1&required_margin=10&stray_ff=3000&series_resistor_ohm=auto";
 const address = `${origin}/compare${query}`;
 const CHANGED = "event: changed\ndata: 1\n\n";
 
@@ -192,6 +192,7 @@ const tests = {
       await passOnEvent();
       tab.shows(revised, UP_TO_DATE);
       assert.equal(tab.document.html, await get(address));
+      assert.match(tab.document.html, /series_resistor_ohm=[1-9]\d*&amp;stray_ff=3000/, "it keeps both fields");
     }
     await events.cancel();
   },
@@ -277,10 +278,10 @@ try {
   const [greeting] = await once(server.stdout, "data");
   assert.match(String(greeting), /^ready/);
   await put("/amplifiers/U1", {
-    transconductance_na_per_v: 5_000_000,
+    transconductance_na_per_v: 10_000_000,
     input_capacitance_ff: 5_000,
     output_capacitance_ff: 4_000,
-    swing_mv: 600,
+    swing_mv: 3_300,  // enough to need a series resistor
   });
 
   for (const [name, test] of Object.entries(tests)) {

@@ -24,6 +24,17 @@ AMPLIFIER = {
     "swing_mv": 20_000,
 }
 
+# With a factor of 1, this pair's candidates fail far from the top of the band, so its search works
+# out about 11,000 points. That's the most that a random search for slow pairs found.
+SLOW_CRYSTAL = {
+    "band": {"low_hz": 1_000, "high_hz": 597_173},
+    "motional_resistance_mohm": 16_336_863,
+    "shunt_capacitance_ff": 4_058,
+    "load_capacitance_ff": 1_000_000,
+    "max_drive_uw": 2,
+}
+SLOW_AMPLIFIER = {**AMPLIFIER, "output_capacitance_ff": 3, "swing_mv": 8_353}
+
 local = threading.local()
 
 
@@ -57,16 +68,28 @@ def fill_catalogs():
         expect(507, "PUT", f"/{kind}/{part(MAX_PARTS)}", values)
 
 
+def compare_twice(name, query):
+    for cache in ["cold", "warm"]:
+        began = time.monotonic()
+        page = expect(200, "GET", f"/compare?{query}")
+        assert page.count("sweep.csv") == 200
+        print(f"200 pairs, {name}, {cache}: {time.monotonic() - began:.3f} s")
+    return page
+
+
 def send_largest_reads():
     assert expect(200, "GET", "/").count("<option>") == 2 * MAX_PARTS
     assert len(json.loads(expect(200, "GET", "/crystals?limit=200"))["items"]) == 200
     assert len(expect(200, "GET", f"/pairs/{part(0)}/{part(0)}/sweep.csv").splitlines()) == 202
 
     query = f"amplifier={part(0)}" + "".join(f"&crystal={part(n)}" for n in range(200))
-    for cache in ["cold", "warm"]:
-        began = time.monotonic()
-        assert expect(200, "GET", f"/compare?{query}").count("sweep.csv") == 200
-        print(f"200 pairs, {cache}: {time.monotonic() - began:.3f} s")
+    largest = "stray_ff=100000&series_resistor_ohm=10000000"
+    response, _ = call("GET", f"/pairs/{part(0)}/{part(0)}/sweep.csv?{largest}")
+    assert f'"{part(0)}-r1_{part(0)}-r1_10000000ohm_100000ff.csv"' in response.getheader("content-disposition")
+
+    compare_twice("a bare board", query)
+    compare_twice("the largest fields", f"{query}&{largest}")
+    assert compare_twice("auto", f"{query}&series_resistor_ohm=auto").count("no resistor helps") == 200
 
     stream = connect()
     stream.request("GET", f"/compare/events?{query}")
@@ -75,6 +98,14 @@ def send_largest_reads():
     expect(200, "PUT", f"/crystals/{part(199)}", {**CRYSTAL, "max_drive_uw": 1})
     next(changes)
     stream.close()
+
+
+def send_slowest_searches():
+    expect(200, "PUT", f"/amplifiers/{part(2)}", SLOW_AMPLIFIER)
+    for n in range(200, 400):
+        expect(200, "PUT", f"/crystals/{part(n)}", SLOW_CRYSTAL)
+    query = f"amplifier={part(2)}" + "".join(f"&crystal={part(n)}" for n in range(200, 400))
+    compare_twice("the slowest searches", f"{query}&series_resistor_ohm=auto&required_margin=1")
 
 
 def revisions_in_report(_, body):
@@ -117,8 +148,9 @@ def race_revisions():
         (f"/pairs/{part(1)}/{part(1)}/sweep.csv", revisions_in_sheet),
         (f"/compare?crystal={part(1)}&amplifier={part(1)}", revisions_in_page),
     ]
-    with ThreadPoolExecutor(9) as pool:
-        readers = [pool.submit(read, *route) for route in routes * 3]
+    auto = [(path + ("&" if "?" in path else "?") + "series_resistor_ohm=auto", check) for path, check in routes]
+    with ThreadPoolExecutor(12) as pool:
+        readers = [pool.submit(read, *route) for route in routes * 3 + auto]
         try:
             for revision in range(2, 500):
                 expect(200, "PUT", f"/crystals/{part(1)}", {**CRYSTAL, "max_drive_uw": revision})
@@ -137,6 +169,7 @@ try:
     assert server.stdout.readline().startswith(b"ready")
     fill_catalogs()
     send_largest_reads()
+    send_slowest_searches()
     race_revisions()
 finally:
     server.terminate()
