@@ -71,6 +71,15 @@ fn swept(pair: Pair, board: Board) -> Answer {
 // The key that a chosen resistor is kept under.
 pub data Search is Json { pair: Pair, stray_ff: Stray, required: RequiredMargin }
 
+pub proof fn searches_are_kept_apart(search: Search, other: Search, ohms: SeriesResistor) {
+  claim json.try_decode<SeriesResistor>(json.encode(ohms)) == ohms
+
+  // No other parts, revisions, stray or factor have a search's key.
+  claim if json.encode(other) == json.encode(search) {
+    json.try_decode<Search>(json.encode(other)) == other and other == search
+  }
+}
+
 pub type Searcher {}
 
 pub Searcher is cached.Source {
@@ -78,6 +87,12 @@ pub Searcher is cached.Source {
   ttl = forever
 
   fn answer(self, search: Search) -> SeriesResistor {
+    // What goes into the cache is the choice for the search that it's kept under.
+    claim succeeds
+      and result == resistors.choose(
+        search.pair.crystal.values, search.pair.amplifier.values, search.stray_ff, search.required,
+      )
+
     pair = search.pair
     Log.line(
       "choosing a resistor for crystal {pair.crystal_part} revision {pair.crystal.revision} with amplifier {pair.amplifier_part} revision {pair.amplifier.revision}"
@@ -101,6 +116,8 @@ pub fn for_pair(crystal: Text, amplifier: Text, criteria: Criteria) -> Answer {
       and is_stored(result.pair, state, crystal, amplifier)
   }
 
+  claim if succeeds { is_as_asked(result.sweep.board, criteria) }
+
   for_pairs([crystal], [amplifier], criteria)[0]
 }
 
@@ -115,6 +132,11 @@ pub fn for_pairs(crystals: [Text], amplifiers: [Text], criteria: Criteria) -> Li
   claim if succeeds {
     last Database<State>.state(_) returned state
       and are_stored(result.map(answer => answer.pair), state, crystals, amplifiers)
+  }
+
+  // Each is for the stray that was asked for, and for the resistor if that was a number.
+  claim if succeeds {
+    every answer in result { is_as_asked(answer.sweep.board, criteria) }
   }
 
   // That read came after all of the sweeps.
@@ -155,7 +177,23 @@ spec fn are_for(answers: [Answer], pairs: [Pair]) -> Bool {
   answers.size == pairs.size and every i in 0..pairs.size { answers[i].pair == pairs[i] }
 }
 
+pub spec fn is_as_asked(board: Board, criteria: Criteria) -> Bool {
+  board.stray_ff == criteria.stray_ff and match criteria.series_resistor_ohm {
+    :ohms(ohms) => board.series_resistor_ohm == ohms
+    :auto => true
+  }
+}
+
 fn kept_or_swept(pair: Pair, criteria: Criteria) -> Answer {
+  claim if succeeds { is_as_asked(result.sweep.board, criteria) }
+
+  // With `auto`, the resistor is the one that was chosen for this pair, stray and factor.
+  claim if succeeds and criteria.series_resistor_ohm is :auto {
+    last cached.Cache<Searcher>.ask(_, search) returned chosen
+      and search == Search { pair, stray_ff: criteria.stray_ff, required: criteria.required_margin }
+      and result.sweep.board.series_resistor_ohm == chosen
+  }
+
   caches = settings.Given<Caches>.get()
   stray_ff = criteria.stray_ff
   series_resistor_ohm = match criteria.series_resistor_ohm {
@@ -164,8 +202,12 @@ fn kept_or_swept(pair: Pair, criteria: Criteria) -> Answer {
     :auto => caches.searches.ask(Search { pair, stray_ff, required: criteria.required_margin })
   }
 
+  board = Board { stray_ff, series_resistor_ohm }
+
   // allow(mass-assignment): the cache only reads back JSON that it wrote itself
-  caches.sweeps.ask(Setup { pair, board: Board { stray_ff, series_resistor_ohm } })
+  answer = caches.sweeps.ask(Setup { pair, board })
+  if answer.sweep.board != board { panic("a sweep is kept under its own board") }
+  answer
 }
 
 pub fn current_pairs(crystals: [Text], amplifiers: [Text]) -> List<Pair> {

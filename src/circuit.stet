@@ -7,6 +7,10 @@ import ./datasheets { Amplifier, Crystal, Femtofarads, Hertz }
 // The board pads each leg to twice the crystal's load capacitance, so that the two in series make
 // that load. A leg whose pin and stray are already over that gets no capacitor.
 pub fn capacitor_to_fit_ff(crystal: Crystal, board: Board, pin_ff: Femtofarads) -> Int {
+  // With it, the leg is twice the load, or the pin and the stray if they're more.
+  claim result + pin_ff + board.stray_ff
+    == max(2 * crystal.load_capacitance_ff, pin_ff + board.stray_ff)
+
   max(2 * crystal.load_capacitance_ff - pin_ff - board.stray_ff, 0)
 }
 
@@ -19,6 +23,11 @@ pub fn load_ff(crystal: Crystal, amplifier: Amplifier, board: Board) -> Int {
 }
 
 pub fn is_on_load(crystal: Crystal, amplifier: Amplifier, board: Board) -> Bool {
+  // However slightly a pin and the stray overfill a leg, it shows.
+  claim result
+    == (max(amplifier.input_capacitance_ff, amplifier.output_capacitance_ff) + board.stray_ff
+      <= 2 * crystal.load_capacitance_ff)
+
   load_ff(crystal, amplifier, board) == crystal.load_capacitance_ff
 }
 

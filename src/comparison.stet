@@ -69,6 +69,9 @@ fn compare(_: Anyone, request: Request, selection: Selection) -> Response {
   // Nothing waits between the last look at the store and the response.
   claim never uses tasks except [answers.for_pairs]
 
+  // The sweeps are for the fields that were asked for.
+  claim before answers.for_pairs(_, _, asked) { asked == selection.criteria.value }
+
   // Each row is judged by the factor that was asked for.
   claim before verdicts.judge(_, required) { required == selection.criteria.value.required_margin }
 

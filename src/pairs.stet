@@ -53,6 +53,14 @@ fn show(
       and sent.verdict.value == verdicts.judge(current.sweep, criteria.required_margin)
   }
 
+  // It shows the board that was swept, which is the one that was asked for.
+  claim before http.json_of<Report>(_, sent) {
+    last answers.for_pair(crystal, amplifier, criteria) returned current
+      and answers.is_as_asked(current.sweep.board, criteria)
+      and sent.series_resistor_ohm == current.sweep.board.series_resistor_ohm
+      and sent.stray_ff == current.sweep.board.stray_ff
+  }
+
   queries.refuse_unknown_fields<Criteria>(request)
   answer = answers.for_pair(crystal, amplifier, criteria)
   pair = answer.pair
@@ -87,6 +95,9 @@ fn download(
 ) -> Response {
   // Nothing waits between the last look at the store and the response.
   claim never uses tasks except [answers.for_pairs]
+
+  // The sweep is for the fields that were asked for.
+  claim before answers.for_pairs(_, _, asked) { asked == criteria }
 
   queries.refuse_unknown_fields<Criteria>(request)
   answer = answers.for_pair(crystal, amplifier, criteria)

@@ -8,10 +8,12 @@ const e24: List<Int> = [
   10, 11, 12, 13, 15, 16, 18, 20, 22, 24, 27, 30, 33, 36, 39, 43, 47, 51, 56, 62, 68, 75, 82, 91,
 ]
 
-// No resistor, and then the E24 values from 10 Ω to 1 MΩ, in rising order.
-pub const candidates: List<SeriesResistor> = list_candidates()
+type Rising = List<SeriesResistor> where it.is_sorted()
 
-fn list_candidates() -> List<SeriesResistor> {
+// No resistor, and then the E24 values from 10 Ω to 1 MΩ.
+pub const candidates: Rising = list_candidates()
+
+fn list_candidates() -> Rising {
   var all: List<SeriesResistor> = [0]
   for decade in [1, 10, 100, 1_000, 10_000] {
     for value in e24 { all.push(value * decade) }
@@ -29,11 +31,55 @@ pub fn choose(
   stray_ff: Stray,
   required: RequiredMargin,
 ) -> SeriesResistor {
+  claim candidates.has(result)
+
+  // As its own report would judge it, no smaller candidate passes.
+  claim every ohms in candidates {
+    if ohms < result
+        and sweeps.sweep(crystal, amplifier, Board {
+          stray_ff,
+          series_resistor_ohm: ohms,
+        }) returns sweep {
+      not verdicts.judge(sweep, required).passes
+    }
+  }
+
+  // If the pair fails with the answer, then that's 0, and no candidate passes.
+  claim if sweeps.sweep(crystal, amplifier, Board {
+    stray_ff,
+    series_resistor_ohm: result,
+  }) returns chosen and not verdicts.judge(chosen, required).passes {
+    result == 0 and every ohms in candidates {
+      if sweeps.sweep(crystal, amplifier, Board {
+        stray_ff,
+        series_resistor_ohm: ohms,
+      }) returns sweep {
+        not verdicts.judge(sweep, required).passes
+      }
+    }
+  }
+
   // A candidate that fails nearly always does so at the top of the band, so that's tried first.
   downward = sweeps.frequencies(crystal.band).reversed()
-  for series_resistor_ohm in candidates {
+  for at, series_resistor_ohm in candidates {
+    invariant every ohms in candidates[..at] {
+      if sweeps.sweep(crystal, amplifier, Board {
+        stray_ff,
+        series_resistor_ohm: ohms,
+      }) returns sweep {
+        not verdicts.judge(sweep, required).passes
+      }
+    }
+
     board = Board { stray_ff, series_resistor_ohm }
-    if passes(crystal, amplifier, board, required, downward) { return series_resistor_ohm }
+    if passes(crystal, amplifier, board, required, downward) {
+      prove every i in at..candidates.size { candidates[i] >= series_resistor_ohm }
+      prove every ohms in candidates {
+        if ohms < series_resistor_ohm { candidates[..at].has(ohms) }
+      }
+
+      return series_resistor_ohm
+    }
   }
 
   0
@@ -47,6 +93,12 @@ fn passes(
   required: RequiredMargin,
   frequencies: [Hertz],
 ) -> Bool {
+  // It agrees with the report.
+  claim if frequencies == sweeps.frequencies(crystal.band).reversed()
+      and sweeps.sweep(crystal, amplifier, board) returns sweep {
+    result == verdicts.judge(sweep, required).passes
+  }
+
   frequencies.all(hz => {
     verdicts.passes_at(crystal, sweeps.point_at(crystal, amplifier, board, hz), required)
   })

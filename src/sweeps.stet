@@ -43,6 +43,10 @@ pub fn sweep(crystal: Crystal, amplifier: Amplifier, board: Board) -> Sweep {
   claim result.points[0].frequency_hz == crystal.band.low_hz
   claim result.points[result.points.size - 1].frequency_hz == crystal.band.high_hz
 
+  // A search for a resistor looks at these same points.
+  claim result.points
+    == frequencies(crystal.band).map(hz => point_at(crystal, amplifier, board, hz))
+
   points = frequencies(crystal.band).map(hz => point_at(crystal, amplifier, board, hz))
   Sweep { crystal, amplifier, board, points }
 }

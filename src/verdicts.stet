@@ -82,6 +82,10 @@ pub fn judge(sweep: Sweep, required: RequiredMargin) -> Verdict {
 
 // A sweep passes if each of its points does.
 pub fn passes_at(crystal: Crystal, point: Point, required: RequiredMargin) -> Bool {
+  claim result
+    == (100 * point.negative_resistance_mohm >= required.units * crystal.motional_resistance_mohm
+      and point.drive_uw <= crystal.max_drive_uw)
+
   margin_of(crystal, point) >= required and point.drive_uw <= crystal.max_drive_uw
 }
 
