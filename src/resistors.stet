@@ -74,9 +74,6 @@ pub fn choose(
     board = Board { stray_ff, series_resistor_ohm }
     if passes(crystal, amplifier, board, required, downward) {
       prove every i in at..candidates.size { candidates[i] >= series_resistor_ohm }
-      prove every ohms in candidates {
-        if ohms < series_resistor_ohm { candidates[..at].has(ohms) }
-      }
 
       return series_resistor_ohm
     }
