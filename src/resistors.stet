@@ -33,42 +33,24 @@ pub fn choose(
 ) -> SeriesResistor {
   claim candidates.has(result)
 
-  // As its own report would judge it, no smaller candidate passes.
+  // No smaller candidate passes.
   claim every ohms in candidates {
-    if ohms < result
-        and sweeps.sweep(crystal, amplifier, Board {
-          stray_ff,
-          series_resistor_ohm: ohms,
-        }) returns sweep {
-      not verdicts.judge(sweep, required).passes
+    if ohms < result {
+      report_says(false, crystal, amplifier, stray_ff, ohms, required)
     }
   }
 
-  // If the pair fails with the answer, then that's 0, and no candidate passes.
-  claim if sweeps.sweep(crystal, amplifier, Board {
-    stray_ff,
-    series_resistor_ohm: result,
-  }) returns chosen and not verdicts.judge(chosen, required).passes {
-    result == 0 and every ohms in candidates {
-      if sweeps.sweep(crystal, amplifier, Board {
-        stray_ff,
-        series_resistor_ohm: ohms,
-      }) returns sweep {
-        not verdicts.judge(sweep, required).passes
-      }
-    }
-  }
+  // The pair passes with the answer. Or else that's 0, and no candidate passes.
+  claim report_says(true, crystal, amplifier, stray_ff, result, required)
+    or (result == 0 and every ohms in candidates {
+      report_says(false, crystal, amplifier, stray_ff, ohms, required)
+    })
 
   // A candidate that fails nearly always does so at the top of the band, so that's tried first.
   downward = sweeps.frequencies(crystal.band).reversed()
   for at, series_resistor_ohm in candidates {
     invariant every ohms in candidates[..at] {
-      if sweeps.sweep(crystal, amplifier, Board {
-        stray_ff,
-        series_resistor_ohm: ohms,
-      }) returns sweep {
-        not verdicts.judge(sweep, required).passes
-      }
+      report_says(false, crystal, amplifier, stray_ff, ohms, required)
     }
 
     board = Board { stray_ff, series_resistor_ohm }
@@ -80,6 +62,21 @@ pub fn choose(
   }
 
   0
+}
+
+// Whether the pair passes if it's swept and judged in full, as a report on that resistor would.
+spec fn report_says(
+  it_passes: Bool,
+  crystal: Crystal,
+  amplifier: Amplifier,
+  stray_ff: Stray,
+  series_resistor_ohm: SeriesResistor,
+  required: RequiredMargin,
+) -> Bool {
+  board = Board { stray_ff, series_resistor_ohm }
+  if sweeps.sweep(crystal, amplifier, board) returns sweep {
+    verdicts.judge(sweep, required).passes == it_passes
+  }
 }
 
 // It stops at the first point that fails, where a sweep would work out all of them.
