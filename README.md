@@ -1,6 +1,6 @@
 # Oscillator Margin Service
 
-An HTTP service that tells whether a quartz crystal and an oscillator amplifier will start reliably, and whether the amplifier overdrives the crystal. It sweeps each pair across the crystal's band, and keeps the result in a cache in memory until either datasheet is revised.
+An HTTP service that tells whether a quartz crystal and an oscillator amplifier will start reliably, and whether the amplifier overdrives the crystal. It allows for the board's stray capacitance, and can choose a series resistor. It sweeps each pair across the crystal's band, and keeps the result in a cache in memory until either datasheet is revised.
 
 ## Running it
 
@@ -18,13 +18,14 @@ Enter a crystal and an amplifier, and ask about the pair:
     curl 127.0.0.1:8080/pairs/X16/U1
     curl -OJ 127.0.0.1:8080/pairs/X16/U1/sweep.csv
 
-The report has the worst figures in the band, and the capacitors to fit from each pin to ground:
+The report has the worst figures in the band, the capacitors to fit from each end of the crystal to ground, and the load that the crystal then sees. `on_load` says whether that's the crystal's load capacitance. Being off load doesn't fail a pair.
 
 ```json
 {"crystal":"X16","crystal_revision":1,"amplifier":"U1","amplifier_revision":1,
  "passes":true,"meets_margin":true,"within_drive":true,"negative_resistance_mohm":1127643,
  "margin":28.19,"required_margin":5.00,"drive_uw":8,"max_drive_uw":100,
- "input_capacitor_ff":11000,"output_capacitor_ff":12000}
+ "input_capacitor_ff":11000,"output_capacitor_ff":12000,
+ "series_resistor_ohm":0,"stray_ff":0,"load_ff":8000,"on_load":true}
 ```
 
 | Route | What it does |
@@ -32,14 +33,29 @@ The report has the worst figures in the band, and the capacitors to fit from eac
 | `PUT /crystals/:part`, `PUT /amplifiers/:part` | Enters a whole datasheet, or its next revision |
 | `GET /crystals/:part`, `GET /amplifiers/:part` | Shows the current revision |
 | `GET /crystals`, `GET /amplifiers` | Lists them, up to `?limit=200` at a time. Pass a page's `next` as `?from=` |
-| `GET /pairs/:crystal/:amplifier` | Reports on a pair. The required factor is 5, unless you pass another, as in `?required_margin=10` |
-| `GET /pairs/:crystal/:amplifier/sweep.csv` | Downloads each point's frequency, negative resistance, margin and drive level |
+| `GET /pairs/:crystal/:amplifier` | Reports on a pair |
+| `GET /pairs/:crystal/:amplifier/sweep.csv` | Downloads each point's frequency, negative resistance, margin and drive level. Its name has the revisions, and the resistor and the stray unless both are 0, as in `X16-r1_U3-r1_5600ohm_0ff.csv` |
 | `GET /` | A page for choosing parts to compare |
-| `GET /compare?crystal=…&amplifier=…` | A page that compares each crystal named with each amplifier, and refreshes when one is revised, while it's in view. It takes `required_margin` too |
+| `GET /compare?crystal=…&amplifier=…` | A page that compares each crystal named with each amplifier, and refreshes when one is revised, while it's in view. Each row has its resistor and its load, and links to its sheet |
 | `GET /compare/events?…` | The server-sent events that refresh that page |
 | `GET /healthz` | Says whether the service is ready |
 
+The report, the sheet and the comparison take these query fields, as in `?stray_ff=3000&series_resistor_ohm=auto`. A bad, repeated or unknown field gets a 400 that names it.
+
+| Field | Default | What it is |
+|-|-|-|
+| `required_margin` | 5 | The factor that the margin has to meet |
+| `stray_ff` | 0 | The board's capacitance from each end of the crystal to ground, a whole number up to 100,000 |
+| `series_resistor_ohm` | 0 | The resistor between the output pin and the crystal, a whole number up to 10,000,000, or `auto` |
+
+`auto` uses the smallest candidate with which the pair passes, by the request's factor and stray. The candidates are 0 and the E24 values from 10 Ω to 1 MΩ. If none passes, the answer is the one for 0, and a comparison's row says "no resistor helps".
+
+## Limits
+
 Every datasheet value is a whole number from 1 up, in the unit that ends its name. Bands lie from 1 kHz to 1 GHz. The other limits are 1 MΩ, 1 nF, 1 W, 1 A/V and 20 V.
+
+- **Drive levels are whole microwatts.** The lowest maximum that can be entered is 1 µW. Some watch crystals allow only 0.5 µW, and a pass against 1 µW doesn't show that one of those is safe. Nor does the resistor that `auto` chooses for it, which only brings the drive down to 1 µW.
+- **A browser can have five comparisons in view at once.** It has six HTTP/1.1 connections to the service, and each comparison in view keeps one. With six, none refreshes, and no other page loads until one is hidden or closed. They warn after 45 seconds. An HTTP/2 proxy should lift the limit.
 
 ## The circuit
 
@@ -58,7 +74,7 @@ A series resistor Rs sits between the output pin and the crystal. Cp is that pin
     negative resistance = −Re(Z / (1 + jω·C0·Z))
     drive level         = unrounded drive with no resistor / (1 + Rs·Rm·(ω·Cb·(1 + C0/Cs))²)²
 
-At each point, that negative resistance counts as at least 0, and at most its value with no resistor.
+At each point, that negative resistance counts as at least 0, and at most its value with no resistor. With a resistor the drive level can peak inside the band, and only the sweep's points are judged.
 
 Negative resistance and margin are rounded down, and drive level and load are rounded up. This is a first-order model, which hasn't been compared with a real board.
 
@@ -67,22 +83,28 @@ Negative resistance and margin are rounded down, and drive level and load are ro
 **Proved**
 - A sweep is judged to pass exactly when, at each of its points, the margin meets the required factor and the drive level is at or below the crystal's maximum. One whose negative resistance is under the motional resistance never passes.
 - A verdict's negative resistance, margin and drive level are the worst in its sweep, and the factor and the maximum that it shows are the ones that it judged by.
-- Every sweep frequency lies inside the crystal's band, the frequencies strictly increase, and they include both edges. Each point has what the code for the two formulas gives for that crystal, amplifier and frequency.
-- A sweep was made from the crystal's and the amplifier's revisions that come with it. The cache's JSON loses nothing, and no two pairs of revisions have the same JSON for a key.
+- Every sweep frequency lies inside the crystal's band, the frequencies strictly increase, and they include both edges. Each point has what the code for the two formulas gives for that crystal, amplifier, resistor, stray and frequency.
+- A sweep was made from the crystal's and the amplifier's revisions that come with it. The cache's JSON loses nothing, and no two sweeps or searches have the same JSON for a key if their revisions or fields differ.
 - Answers are for the stored datasheets of the parts that were asked for, each crystal with each amplifier, in order, as one look at the store found them.
-- A report has the revisions and the verdict of the pair that was asked for. A report and a comparison are judged by the factor that was asked for.
+- The search for `auto` finds a candidate with which the pair's full sweep passes, and no smaller one passes. Or else it gives 0, and no candidate passes. Each pair's resistor comes from the search that's kept for its revisions and the request's stray and factor.
+- A capacitor to fit brings its leg to twice the load, or is 0 if the pin and the stray are already over that. A pair is off load exactly when one of its legs is over.
+- A report shows the resistor and the stray of its sweep. It has the revisions and the verdict of the pair that was asked for. A report and a comparison are judged by the factor that was asked for.
 - The function that enters a datasheet puts those values under that part number, and changes no other of its kind. No route removes a datasheet, or changes its values without raising its revision by one.
 
-These proofs stop before the JSON, CSV or HTML of a response is written. That the sheet, the comparison and the `PUT` routes pass on the parts and values that a request gave is only tested. The proofs take it that the store, the cache and the server work as their authors say, and they don't cover a request that panics.
+These proofs stop before the JSON, CSV or HTML of a response is written. That the sheet, the comparison and the `PUT` routes pass on the parts and datasheet values that a request gave is only tested. The proofs take it that the store, the cache and the server work as their authors say, and they don't cover a request that panics.
 
 **Checked on every request**
 - After its sweeps, a request reads the datasheets again, and only uses answers that are for those revisions. It's proved that no route can reach the formulas or the cache without that check, that each verdict and margin is on a sweep that the same request checked, and that the report, the sheet and the comparison don't sleep or wait for a task afterward. A response that's already being written or sent when a revision commits isn't called back.
 - A sweep that's read from the cache is refused unless it records the values of both datasheets that come with it.
+- It's also refused unless it records the stray that was asked for, and the resistor that was asked for or chosen. It's proved that no answer skips that check, and that the report, the sheet and the comparison pass on their query's fields.
 
 **Only tested**
 - The formulas, against calculations by hand and a separate model of the network, and that the points are evenly spaced.
-- That reports, sheets and comparisons show what was worked out. All three are compared with one plain model, on drawn datasheets and revisions, and each is raced against revisions of both kinds.
-- That sweeps are reused, and that an acknowledged revision of either kind survives a crash, a power loss or a full disk.
+- That with no resistor and no stray the figures are exactly those of the earlier formulas.
+- The list of candidates, the figure in `load_ff`, and that `auto` gives the same report as its resistor by number.
+- Reading the query, and refusing a bad, repeated or unknown field.
+- That reports, sheets and comparisons show what was worked out, including a sheet's name and a row's link. All three are compared with one plain model, on drawn datasheets, boards and revisions, and each is raced against revisions of both kinds.
+- That sweeps and searches are reused, and that an acknowledged revision of either kind survives a crash, a power loss or a full disk.
 - That an open comparison is told of each revision, and the limit on how many can be open.
 - The script that refreshes a comparison, src/compare.js, with slow replies, failures, many open tabs and connections that die silently. It runs in Node.js with stand-ins for the browser, against the built server and a simulated one. Those tests are skipped unless there's a `nodejs` command, or `NODEJS` names another.
 
