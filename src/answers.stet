@@ -8,6 +8,7 @@ import server/saved_state { Database }
 import ./boards { Board, SeriesResistor, Stray }
 import ./datasheets { Amplifier, Crystal, Datasheet }
 import ./queries { Criteria }
+import ./refusals { unknown_part }
 import ./resistors
 import ./state { database, State }
 import ./sweeps { Sweep }
@@ -256,8 +257,8 @@ fn find_pair(state: State, crystal: Str, amplifier: Str) -> Pair {
 
   Pair {
     crystal_part: crystal,
-    crystal: state.crystals.get(crystal) else fail error.new(404, code: "unknown_crystal"),
+    crystal: state.crystals.get(crystal) else fail unknown_part(:crystal, crystal),
     amplifier_part: amplifier,
-    amplifier: state.amplifiers.get(amplifier) else fail error.new(404, code: "unknown_amplifier"),
+    amplifier: state.amplifiers.get(amplifier) else fail unknown_part(:amplifier, amplifier),
   }
 }

@@ -15,6 +15,7 @@ import ./catalog
 import ./circuit
 import ./comparison
 import ./pairs
+import ./refusals
 import ./state { database }
 import ./verdicts
 
@@ -59,7 +60,7 @@ fn main() {
         port,
         http_config,
         auth.no_sign_in,
-        http.coded_errors,
+        refusals.respond,
         add_routes,
         store: database.upkeep(),
       )

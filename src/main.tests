@@ -135,6 +135,26 @@ test "a pair with an unknown part says which one" {
   })
 }
 
+test "the error for an unknown part gives its whole part number, on every route" {
+  with_sample_pair(() => {
+    part = each("Z9", "Z".repeat(64))
+    (kind, crystal, amplifier) = each(("crystal", part, "U1"), ("amplifier", "X1", part))
+    selection = "crystal=X1&amplifier=U1&{kind}={part}"
+    for path in [
+      "/pairs/{crystal}/{amplifier}",
+      "/pairs/{crystal}/{amplifier}/sweep.csv",
+      "/compare?{selection}",
+      "/compare/events?{selection}",
+    ] {
+      reply = anonymous().get(path)
+      expect reply.status() == 404 and reply.text_at("error") == "unknown_{kind}"
+      expect reply.text_at("message") == "there's no {kind} {part}"
+      expect reply.text_at("part") == part
+      expect reply.header("cache-control") == "no-store"
+    }
+  })
+}
+
 fn sweeps_since(since: Checkpoint) -> Int {
   since.log_lines().count(line => line.contains("sweeping"))
 }
