@@ -1,17 +1,19 @@
-// The routes for entering and reading datasheets.
+// The routes for entering, reading and deleting datasheets.
 import error
 import json { Json }
 import server/http { Anyone, NoLimit, Request, Response }
 import server/rules
 import server/verbs { Verbs }
 import ./datasheets { Amplifier, Crystal, PartNumber }
-import ./state { Catalog, database }
+import ./state { Catalog, Deletions, database }
 
 pub fn add_routes(edit router: http.Router<()>) {
   router.write("PUT /crystals/:part", put_crystal)
+  router.write("DELETE /crystals/:part", delete_crystal)
   router.read("GET /crystals/:part", show_crystal)
   router.read("GET /crystals", list_crystals)
   router.write("PUT /amplifiers/:part", put_amplifier)
+  router.write("DELETE /amplifiers/:part", delete_amplifier)
   router.read("GET /amplifiers/:part", show_amplifier)
   router.read("GET /amplifiers", list_amplifiers)
 }
@@ -32,7 +34,17 @@ fn put_crystal(
   part: PartNumber,
   values: Crystal,
 ) -> Response {
-  database.write(request, rules.no_caller(), (state, _) => enter(edit state.crystals, part, values))
+  database.write(
+    request,
+    rules.no_caller(),
+    (state, _) => enter(edit state.crystals, state.deleted_crystals, part, values),
+  )
+}
+
+fn delete_crystal(_: Anyone<NoLimit>, request: Request, part: PartNumber) -> Response {
+  database.write(request, rules.no_caller(), (state, _) => {
+    delete(edit state.crystals, edit state.deleted_crystals, part)
+  })
 }
 
 fn show_crystal(_: Anyone, part: PartNumber) -> Entry<Crystal> {
@@ -52,8 +64,14 @@ fn put_amplifier(
   database.write(
     request,
     rules.no_caller(),
-    (state, _) => enter(edit state.amplifiers, part, values),
+    (state, _) => enter(edit state.amplifiers, state.deleted_amplifiers, part, values),
   )
+}
+
+fn delete_amplifier(_: Anyone<NoLimit>, request: Request, part: PartNumber) -> Response {
+  database.write(request, rules.no_caller(), (state, _) => {
+    delete(edit state.amplifiers, edit state.deleted_amplifiers, part)
+  })
 }
 
 fn show_amplifier(_: Anyone, part: PartNumber) -> Entry<Amplifier> {
@@ -66,6 +84,7 @@ fn list_amplifiers(_: Anyone, request: Request, paging: Paging) -> Listing<Ampli
 
 fn enter<T: Json + Copy + Equal + Owned>(
   edit catalog: Catalog<T>,
+  deleted: Deletions,
   part: Str,
   values: T,
 ) -> Response {
@@ -76,10 +95,21 @@ fn enter<T: Json + Copy + Equal + Owned>(
   }
 
   current = catalog.get(part)
-  sheet = datasheets.revised(current, values)
+  sheet = datasheets.revised(current, deleted.get(part), values)
   if current != sheet { catalog.put(part, sheet) }
   status: u16 = if current is none { 201 } else { 200 }
   http.json_of(status, Entry { part, revision: sheet.revision, values })
+}
+
+fn delete<T: Copy + Equal + Owned>(
+  edit catalog: Catalog<T>,
+  edit deleted: Deletions,
+  part: Str,
+) -> Response {
+  sheet = error.found(catalog.get(part))
+  catalog.remove(part)
+  deleted.put(part, sheet.revision)
+  http.empty(204)
 }
 
 fn show<T: Copy + Owned>(catalog: Catalog<T>, part: Str) -> Entry<T> {

@@ -40,19 +40,26 @@ pub data Amplifier is Json {
   swing_mv: Millivolts,  // peak to peak, at whichever pin swings more
 }
 
+pub type Revision = Int where it >= 1
+
 // A part's current values, and how many sets of values it has had.
 pub data Datasheet<T> { revision: Int, values: T } where revision >= 1
 pub Datasheet<T: Json> is Json
 
 // Returns the datasheet that follows `current` when an engineer enters `values`. Entering the same
-// values again isn't a revision, so a client can safely repeat a request.
-pub fn revised<T: Copy + Equal>(current: Datasheet<T>?, take values: T) -> Datasheet<T> {
+// values again isn't a revision, so a client can safely repeat a request. A part that was deleted
+// goes on from the revision that it had then.
+pub fn revised<T: Copy + Equal>(
+  current: Datasheet<T>?,
+  deleted_at: Revision?,
+  take values: T,
+) -> Datasheet<T> {
   claim result.values == old values
   claim result.revision == match current {
-    none => 1
+    none => if deleted_at is some(revision) { revision + 1 } else { 1 }
     some(was) => if was.values == old values { was.revision } else { was.revision + 1 }
   }
 
-  was = current else return Datasheet { revision: 1, values }
+  was = current else return Datasheet { revision: (deleted_at else 0) + 1, values }
   if was.values == values { was } else { Datasheet { revision: was.revision + 1, values } }
 }

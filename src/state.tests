@@ -28,7 +28,35 @@ test "a crystal's values change only with its next revision" {
   expect not may_change_crystal(sheet(2, 40), sheet(each(1, 2, 4), 50))
 }
 
-test "a crystal is never removed" { expect not may_change_crystal(sheet(1, 40), none) }
+test "a crystal is only removed if its revision is kept" {
+  expect not may_change_crystal(sheet(1, 40), none)
+
+  var before = State {}
+  before.crystals.put("X1", sheet(2, 40))
+  kept = each(1..=3)
+  var after = copy before
+  after.deleted_crystals.put("X1", kept)
+  expect not rules_allow(before, after)
+  after.crystals.remove("X1")
+  expect rules_allow(before, after) == (kept == 2)
+}
+
+test "a deleted crystal goes on from its last revision, which can't be forgotten or changed" {
+  var before = State {}
+  before.deleted_crystals.put("X1", 2)
+  revision = each(1..=4)
+  var entered = copy before
+  entered.crystals.put("X1", sheet(revision, 40))
+  expect rules_allow(before, entered) == (revision == 3)
+
+  var forgotten = copy before
+  forgotten.deleted_crystals.remove("X1")
+  expect not rules_allow(before, forgotten)
+
+  var changed = copy before
+  changed.deleted_crystals.put("X1", revision)
+  expect rules_allow(before, changed) == (revision == 2)
+}
 
 test "an amplifier follows the same rule" {
   var before = State {}
@@ -38,4 +66,9 @@ test "an amplifier follows the same rule" {
   after.amplifiers.put("U1", Datasheet { revision, values: samples.amplifier_with_swing(700) })
   expect rules_allow(before, after) == (revision == 3)
   expect not rules_allow(before, State {})
+
+  var deleted = copy before
+  deleted.amplifiers.remove("U1")
+  deleted.deleted_amplifiers.put("U1", revision)
+  expect rules_allow(before, deleted) == (revision == 2)
 }

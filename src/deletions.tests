@@ -1,0 +1,145 @@
+// Deleting datasheets, through the running server.
+import server/scenarios { Reply, anonymous, checkpoint, kill, power_loss, start }
+import ./datasheets { Crystal }
+import ./engineer { put_amplifier, put_crystal }
+import ./examples { expect_report, with_parts }
+import ./samples
+
+with scenarios
+
+fn delete(path: Str) {
+  reply = anonymous().delete(path)
+  expect reply.status() == 204 and reply.body == ""
+}
+
+// Enters a new part with another's values.
+fn enter_like(path: Str, other: Str) {
+  expect anonymous().put(path, anonymous().get(other).json_at("values")).status() == 201
+}
+
+fn parts_in(listing: Reply) -> List<Text> {
+  List.filled_by(listing.int_at("items.size"), i => listing.text_at("items.{i}.part"))
+}
+
+// Checks both lists, and the first page.
+fn expect_parts(crystals: [Text], amplifiers: [Text]) {
+  expect parts_in(anonymous().get("/crystals")) == crystals
+  expect parts_in(anonymous().get("/amplifiers")) == amplifiers
+  offered =
+    anonymous().get("/").body.split_text("<option>").list()[1..].map(rest => Text(rest.cut('<').0))
+  expect offered == crystals + amplifiers
+}
+
+fn expect_unknown(path: Str, kind: Str, part: Str) {
+  reply = anonymous().get(path)
+  expect reply.status() == 404 and reply.text_at("error") == "unknown_{kind}"
+  expect reply.text_at("message").contains(part)
+}
+
+test "deleted parts are gone everywhere, even after a kill, and the others are as they were" {
+  with_parts(() => {
+    _ = put_crystal("X16", Crystal { ..samples.crystal(), max_drive_uw: 150 })
+
+    enter_like("/crystals/X61", "/crystals/X16")
+    expect_report("X61/U1", "passes=true margin=28.19 drive_uw=8")
+    delete("/crystals/X61")
+    expect anonymous().get("/crystals/X61").status() == 404
+    for path in [
+      "/pairs/X61/U1",
+      "/pairs/X61/U1/sweep.csv",
+      "/compare?crystal=X16&crystal=X61&amplifier=U1",
+    ] {
+      expect_unknown(path, "crystal", "X61")
+    }
+
+    for path in ["/crystals/X61", "/crystals/x16", "/amplifiers/X16"] {
+      expect anonymous().delete(path).status() == 404
+    }
+
+    expect_parts(["W32", "X16", "X25"], ["RTC", "U1", "U3"])
+    expect anonymous().get("/crystals/X16").int_at("revision") == 2
+
+    enter_like("/amplifiers/X25", "/amplifiers/U1")
+    delete("/amplifiers/X25")
+    expect anonymous().get("/crystals/X25").int_at("revision") == 1
+    expect_report(
+      "X25/U3?series_resistor_ohm=auto",
+      "passes=true series_resistor_ohm=2700 margin=5.57 drive_uw=195",
+    )
+
+    enter_like("/crystals/A1", "/crystals/X25")
+    first = anonymous().get("/crystals?limit=1")
+    expect parts_in(first) == ["A1"]
+    delete("/crystals/A1")
+    expect parts_in(anonymous().get("/crystals?from={first.text_at("next")}"))
+      == ["W32", "X16", "X25"]
+
+    delete("/amplifiers/RTC")
+    expect_unknown("/compare?crystal=W32&amplifier=RTC&amplifier=U1", "amplifier", "RTC")
+
+    kill()
+    start([])
+    for path in ["/crystals/X61", "/crystals/A1", "/amplifiers/RTC", "/amplifiers/X25"] {
+      expect anonymous().get(path).status() == 404
+    }
+
+    expect_parts(["W32", "X16", "X25"], ["U1", "U3"])
+    expect_report(
+      "X16/U3?series_resistor_ohm=auto",
+      "passes=true series_resistor_ohm=2400 margin=44.59 drive_uw=149",
+    )
+  })
+}
+
+test "someone partway through a list gets each remaining part once, whichever is deleted" {
+  with_parts(() => {
+    list = each("/crystals", "/amplifiers")
+    parts = parts_in(anonymous().get(list))
+    seen = each(1, 2)
+    next = anonymous().get("{list}?limit={seen}").text_at("next")
+    gone = parts[each(0..3)]
+    delete("{list}/{gone}")
+    expect parts_in(anonymous().get("{list}?from={next}"))
+      == parts[seen..].filter(part => part != gone)
+  })
+}
+
+test "a part number that's used again goes on from its last revision, and has its new figures" {
+  with_parts(() => {
+    _ = put_crystal("X16", samples.crystal_with_resistance(400))
+    expect_report("X16/U1", "crystal_revision=2 amplifier_revision=1 margin=2.81")
+    delete("/crystals/X16")
+    delete("/amplifiers/U1")
+    if each(false, true) {
+      power_loss()
+      start([])
+    }
+
+    crystal = put_crystal("X16", samples.crystal())
+    expect crystal.status() == 201 and crystal.int_at("revision") == 3
+    same_values = put_amplifier("U1", samples.amplifier())
+    expect same_values.status() == 201 and same_values.int_at("revision") == 2
+    expect_report("X16/U1", "crystal_revision=3 amplifier_revision=2 margin=28.19")
+
+    delete("/crystals/X16")
+    expect put_crystal("X16", samples.crystal()).int_at("revision") == 4
+
+    // Each kind has its own count, and a deletion that found nothing starts none.
+    expect anonymous().delete("/amplifiers/X16").status() == 404
+    expect put_amplifier("X16", samples.amplifier()).int_at("revision") == 1
+    expect put_crystal("U1", samples.crystal()).int_at("revision") == 1
+  })
+}
+
+test "a deletion leaves other pairs their sweeps and searches" {
+  with_parts(() => {
+    path = "/compare?crystal=X16&amplifier=U3&series_resistor_ohm=auto"
+    before = anonymous().get(path).body
+    delete("/crystals/X25")
+    delete("/amplifiers/U1")
+
+    since = checkpoint()
+    expect anonymous().get(path).body == before
+    expect not since.was_logged("sweeping") and not since.was_logged("choosing")
+  })
+}
