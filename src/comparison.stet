@@ -12,7 +12,7 @@ import ./circuit
 import ./datasheets { PartNumber }
 import ./pairs { never_stored }
 import ./queries { Criteria }
-import ./state { database }
+import ./state { Catalog, Deletions, State, database }
 import ./sweeps { Sweep }
 import ./verdicts { RequiredMargin, Verdict }
 
@@ -93,14 +93,24 @@ fn compare(_: Anyone, request: Request, selection: Selection) -> Response {
   )
 }
 
-// Tells an open comparison when one of its datasheets is revised. Revisions only rise, so a
-// datasheet that's changed and then changed back is noticed too.
+// Tells an open comparison when one of its datasheets is revised, deleted or entered again.
 fn watch(_: Anyone, edit out: http.Stream, request: Request, selection: Selection) {
   selection.check(request)
-  updates.notify_on_change(request, "", edit out, () => {
-    answers.current_pairs(selection.crystal, selection.amplifier)
-      .map(pair => (pair.crystal.revision, pair.amplifier.revision))
-  })
+  _ = answers.current_pairs(selection.crystal, selection.amplifier)  // refuses an unknown part
+  updates.notify_on_change(request, "", edit out, () => selection.marks(database.state()))
+}
+
+// A part's mark never comes back, since revisions only rise. So a change that's undone before the
+// next look is noticed too, such as a deleted part that's entered and deleted again.
+data Mark { revision: Int?, deleted_at: Int? }
+
+fn Selection.marks(self, state: State) -> List<Mark> {
+  @crystal.map(part => mark(state.crystals, state.deleted_crystals, part))
+    + @amplifier.map(part => mark(state.amplifiers, state.deleted_amplifiers, part))
+}
+
+fn mark<T: Copy + Owned>(catalog: Catalog<T>, deleted: Deletions, part: Str) -> Mark {
+  Mark { revision: catalog.get(part)?.revision, deleted_at: deleted.get(part) }
 }
 
 type Ohms = Decimal(3)

@@ -143,3 +143,31 @@ test "a deletion leaves other pairs their sweeps and searches" {
     expect not since.was_logged("sweeping") and not since.was_logged("choosing")
   })
 }
+
+test "an open comparison hears when its part is deleted or comes back, and no other does" {
+  with_parts(() => {
+    events = "/compare/events?crystal=W32&amplifier=RTC&amplifier=U1"
+    live = anonymous().stream(events)
+    other = anonymous().stream("/compare/events?crystal=X16&amplifier=U3")
+    expect live.next(2s).contains("changed") and other.next(2s).contains("changed")
+
+    // These have the part numbers of the other comparison's parts, but are of the other kind.
+    enter_like("/amplifiers/X16", "/amplifiers/U3")
+    enter_like("/crystals/U3", "/crystals/X16")
+    for path in ["/amplifiers/X16", "/crystals/U3"] { delete(path) }
+    expect live.read_for(2s).is_empty()
+
+    path = each("/crystals/W32", "/amplifiers/RTC", "/amplifiers/U1")
+    values = anonymous().get(path).json_at("values")
+    delete(path)
+    expect live.next(2s).contains("changed")
+    expect anonymous().stream(events).response.status() == 404
+
+    expect anonymous().put(path, values).status() == 201
+    expect live.next(2s).contains("changed")
+
+    expect other.read_for(2s).is_empty()
+    _ = put_amplifier("U3", samples.amplifier())
+    expect other.next(2s).contains("changed")
+  })
+}
