@@ -34,6 +34,6 @@ None.
 - A comparison has 1 to 200 pairs.
 - One client address can have 100 comparisons refreshing at once, whichever parts they show. The next one's page loads, but its event stream gets 429. Everyone behind a proxy counts as one address, unless `STET_BEHIND_PROXY` is set.
 - An open comparison keeps its old figures until the new ones arrive, and says "Updating…" meanwhile. If a refresh fails, or its event stream is lost or refused, it says that its results may be out of date, and tries again after 2 seconds, for as long as it takes. A refresh that takes 45 seconds has failed, and a stream that's silent for that long is lost.
-- If one of its parts is deleted, an open comparison takes down all of its figures, and says which part is gone, or one of them if several are. It says just that until all of its parts have been entered again, and then shows their new figures.
+- If one of its parts is deleted, an open comparison takes down all of its figures, and says which part is gone, or one of them if several are. It shows figures again once all of its parts have been entered again. One that was hidden or not connected does the same when it catches up.
 - A comparison in a hidden tab doesn't refresh, and says that its results may be out of date. It catches up when it's shown again.
 - Reports, sheets and pages are sent as `no-store`, so that no browser or proxy keeps one past a revision.

@@ -11,6 +11,7 @@ const CONNECTIONS = 6;
 const LATENCY = 50;
 const HEARTBEAT = 15_000;
 const CHANGED = "event: changed\ndata: 1\n\n";
+const UNKNOWN = JSON.stringify({ error: "unknown_crystal", message: "there's no crystal X1", part: "X1" });
 
 class Clock {
   now = 0;
@@ -39,6 +40,7 @@ class Clock {
 // The server, and the way to it. A page's whole text is the revision that it was made from.
 class Service {
   revision = 1;
+  isDeleted = false;
   isReachable = true;
   callsMade = 0;
   calls = [];  // in order, so the first six are the ones that have connections
@@ -65,10 +67,10 @@ class Service {
   }
 
   answer(call) {
-    if (call.isStream) {
+    if (call.isStream && !this.isDeleted) {
       call.isWatching = true;
       this.sendAndKeepAlive(call, `: open\nheartbeat: ${HEARTBEAT}\n\n${CHANGED}`);
-    } else if (this.send(call, `${this.revision}`)) {
+    } else if (this.isDeleted ? this.send(call, UNKNOWN, 404) : this.send(call, `${this.revision}`)) {
       this.close(call);
       call.onEnd();
     }
@@ -79,9 +81,9 @@ class Service {
   }
 
   // Returns whether the text arrived.
-  send(call, text) {
+  send(call, text, status = 200) {
     if (call.isDead || !this.calls.includes(call)) return false;
-    call.onText(text);
+    call.onText(text, status);
     return true;
   }
 
@@ -90,8 +92,25 @@ class Service {
     this.connect();
   }
 
+  // This also enters a deleted crystal again.
   revise() {
     this.revision++;
+    this.isDeleted = false;
+    this.announce();
+  }
+
+  delete() {
+    if (this.isDeleted) return;
+    this.isDeleted = true;
+    this.announce();
+  }
+
+  // The revision that a page should show, or null if it should have no figures.
+  get current() {
+    return this.isDeleted ? null : this.revision;
+  }
+
+  announce() {
     for (const call of this.calls.filter((call) => call.isWatching)) this.send(call, CHANGED);
   }
 
@@ -120,10 +139,13 @@ class Service {
 
   fetch(url, { signal } = {}) {
     return new Promise((resolve, reject) => {
-      let body;
-      const response = new Response(new ReadableStream({ start: (controller) => (body = controller) }));
+      let body, response;
+      const stream = new ReadableStream({ start: (controller) => (body = controller) });
       const call = this.call(url, {
-        onText: (text) => (resolve(response), body.enqueue(new TextEncoder().encode(text))),
+        onText(text, status) {
+          resolve((response ??= new Response(stream, { status })));
+          body.enqueue(new TextEncoder().encode(text));
+        },
         onEnd: () => body.close(),
         onError: (error) => (reject(error), body.error(error)),
       });
@@ -140,7 +162,10 @@ class Tab {
     this.document = Object.assign(new EventTarget(), {
       hidden,
       getElementById: () => this.notice,
-      querySelector: () => ({ replaceWith: (table) => (this.revision = Number(table)) }),
+      querySelector: () => ({
+        replaceWith: (table) => (this.revision = Number(table)),
+        replaceChildren: () => (this.revision = null),
+      }),
     });
 
     script.runInNewContext({
@@ -168,7 +193,7 @@ class Tab {
 
   // What someone who looks at it reads.
   get shown() {
-    return `rev ${this.revision}: ${this.notice.textContent}`;
+    return `${this.revision ? `rev ${this.revision}` : "no figures"}: ${this.notice.textContent}`;
   }
 
   setHidden(hidden) {
@@ -187,7 +212,7 @@ export class Browser {
     return this.tabs.filter((tab) => !tab.document.hidden);
   }
 
-  // The new tab has just loaded the current revision.
+  // The new tab has just loaded the latest revision, which may have been deleted since.
   open({ hidden = false } = {}) {
     const tab = new Tab(this, hidden);
     this.tabs.push(tab);

@@ -24,18 +24,29 @@ async function put(path, values) {
   return (await response.json()).revision;
 }
 
+async function remove(path) {
+  assert.equal((await fetch(origin + path, { method: "DELETE" })).status, 204, path);
+}
+
+const amplifier = {
+  transconductance_na_per_v: 10_000_000,
+  input_capacitance_ff: 5_000,
+  output_capacitance_ff: 4_000,
+  swing_mv: 3_300,  // enough to need a series resistor
+};
+
 let crystalOhms = 40;
 
 // Returns the words by which a page names the new revision.
-async function reviseCrystal() {
-  const revision = await put("/crystals/X1", {
+async function reviseCrystal(part = "X1") {
+  const revision = await put(`/crystals/${part}`, {
     band: { low_hz: 15_998_400, high_hz: 16_001_600 },
     motional_resistance_mohm: 1_000 * crystalOhms++,
     shunt_capacitance_ff: 2_000,
     load_capacitance_ff: 8_000,
     max_drive_uw: 100,
   });
-  return `X1 rev ${revision}`;
+  return `${part} rev ${revision}`;
 }
 
 // It has only what the script uses, so anything else throws.
@@ -56,23 +67,25 @@ class Document extends EventTarget {
 
     // As in a browser, what isn't an element is put in as text.
     const replaceWith = (other) => (this.html = this.html.replace(html, () => other?.html ?? `${other}`));
-    return { html, replaceWith };
+    return { html, replaceWith, replaceChildren: () => replaceWith(`<${tag}></${tag}>`) };
   }
 }
+
+const openStreams = [];
 
 class Tab {
   requests = [];
   streams = [];
   timers = [];
 
-  static async open() {
+  static async open(url = address) {
     const tab = new Tab();
-    tab.document = new Document(await get(address));
+    tab.document = new Document(await get(url));
     const [, source] = tab.document.html.match(/<script type="module" src="(.*?)">/);
     vm.runInNewContext(`"use strict";${await get(origin + source)}`, {
       document: tab.document,
-      location: new URL(address),
-      fetch: (url, options) => tab.fetch(url, options),
+      location: new URL(url),
+      fetch: (...call) => tab.fetch(...call),
       AbortController,
       AbortSignal,
       TextDecoder,
@@ -121,15 +134,44 @@ class Tab {
   // that reply. The headers arrive at once, since a body can be late by itself.
   async answerLater() {
     const { url, resolve } = this.takeRequest();
-    const page = await get(new URL(url, address));
+    const response = await fetch(new URL(url, address));
+    const page = await response.text();
     let deliver;
-    resolve({ ok: true, status: 200, text: () => new Promise((done) => (deliver = done)) });
+    const text = () => new Promise((done) => (deliver = done));
+    resolve({ ok: response.ok, status: response.status, text, json: () => text().then(JSON.parse) });
     await settle();
     return () => (deliver(page), settle());
   }
 
   async answer() {
     await (await this.answerLater())();
+  }
+
+  // Has the server refuse the script's new stream.
+  async refuseStream() {
+    const response = await fetch(this.stream.url);
+    assert.equal(response.status, 404);
+    this.stream.resolve(new Response(await response.text(), response));
+    await settle();
+  }
+
+  // Opens the script's stream on the server, and returns a function that passes on its next event,
+  // answers the refresh, and returns the text. It goes a byte at a time, since the network may split
+  // it anywhere.
+  async connect() {
+    const events = (await fetch(this.stream.url)).body.getReader();
+    openStreams.push(events);
+    return async () => {
+      let text = "";
+      while (!text.endsWith(CHANGED)) {
+        const { value, done } = await events.read();
+        assert.ok(!done, "the stream stays open");
+        for (const byte of value) await this.receive(Uint8Array.of(byte));
+        text += Buffer.from(value);
+      }
+      await this.answer();
+      return text;
+    };
   }
 
   takeRequest() {
@@ -149,6 +191,11 @@ class Tab {
     assert.deepEqual(this.document.html.match(/X1 rev \d+/g), [crystal]);
     assert.match(this.document.notice.textContent, notice);
   }
+
+  showsNoFigures(notice) {
+    assert.doesNotMatch(this.document.html, /<td/);
+    assert.equal(this.document.notice.textContent, notice);
+  }
 }
 
 const UP_TO_DATE = /^Up to date\.$/;
@@ -159,32 +206,22 @@ const failures = {
   "no connection": ({ reject }) => reject(new TypeError("failed to fetch")),
   "a 503": ({ resolve }) => resolve({ ok: false, status: 503, text: async () => "<table></table>" }),
   "a proxy's sign-in page": ({ resolve }) => resolve({ ok: true, status: 200, text: async () => "<p>Sign in</p>" }),
+  "a proxy's 404 page": ({ resolve }) => resolve(new Response("<p>Not found</p>", { status: 404 })),
+  "a 404 that isn't about a part": ({ resolve }) => resolve(Response.json({ error: "not_found" }, { status: 404 })),
 };
 
 const refusals = {
   "a 429": ({ resolve }) => resolve(new Response(CHANGED, { status: 429 })),
   "a reply that ends with no event": ({ resolve }) => resolve(new Response("<p>Sign in</p>")),
+  "a proxy's 404 page": failures["a proxy's 404 page"],
+  "a 404 that isn't about a part": failures["a 404 that isn't about a part"],
 };
 
 // Each begins with a tab that has just loaded the revision `first`.
 const tests = {
   async "the server's own events bring each revision to the page"(tab, first) {
     assert.equal(tab.stream.url.search, query);
-    const events = (await fetch(tab.stream.url)).body.getReader();
-
-    // It goes a byte at a time, since the network may split it anywhere.
-    async function passOnEvent() {
-      let text = "";
-      while (!text.endsWith(CHANGED)) {
-        const { value, done } = await events.read();
-        assert.ok(!done, "the stream stays open");
-        for (const byte of value) await tab.receive(Uint8Array.of(byte));
-        text += Buffer.from(value);
-      }
-      await tab.answer();
-      return text;
-    }
-
+    const passOnEvent = await tab.connect();
     assert.match(await passOnEvent(), /^heartbeat: 15000$/m, "the script counts on these pings");
     tab.shows(first, UP_TO_DATE);
     for (let round = 0; round < 2; round++) {
@@ -194,7 +231,6 @@ const tests = {
       assert.equal(tab.document.html, await get(address));
       assert.match(tab.document.html, /series_resistor_ohm=[1-9]\d*&amp;stray_ff=3000/, "it keeps both fields");
     }
-    await events.cancel();
   },
 
   async "a slow reply doesn't bring back an older revision"(tab) {
@@ -270,6 +306,66 @@ const tests = {
     await tab.answer();
     tab.shows(revised, UP_TO_DATE);
   },
+
+  async "a page says which part is gone until all of them are back, and another keeps its figures"(other, first) {
+    await reviseCrystal("W32");
+    await put("/amplifiers/RTC", amplifier);
+    const url = `${origin}/compare?crystal=W32&amplifier=RTC&amplifier=U1`;
+    const tab = await Tab.open(url);
+    const passOnEvent = await tab.connect();
+    await passOnEvent();
+    await (await other.connect())();
+
+    await remove("/amplifiers/RTC");
+    await passOnEvent();
+    tab.showsNoFigures("Amplifier RTC is gone.");
+    other.shows(first, UP_TO_DATE);
+    await other.hearOfChange();
+    await other.answer();
+    other.shows(first, UP_TO_DATE);
+
+    await remove("/crystals/W32");
+    await passOnEvent();
+    await put("/amplifiers/RTC", amplifier);
+    await passOnEvent();
+    tab.showsNoFigures("Crystal W32 is gone.");
+
+    await reviseCrystal("W32");
+    await passOnEvent();
+    assert.equal(tab.document.html, await get(url));
+    assert.match(tab.document.notice.textContent, UP_TO_DATE);
+  },
+
+  async "a page that had no stream when its part was deleted says so, and keeps trying"(tab) {
+    await remove("/crystals/X1");
+    for (let round = 0; round < 2; round++) {
+      await tab.refuseStream();
+      tab.showsNoFigures("Crystal X1 is gone.");
+      tab.runTimers();
+    }
+
+    const entered = await reviseCrystal();
+    await (await tab.connect())();
+    tab.shows(entered, UP_TO_DATE);
+  },
+
+  async "a slow reply doesn't bring back a deleted part's figures, or take down its new ones"(tab) {
+    await tab.hearOfChange();
+    const deliverFigures = await tab.answerLater();
+    await remove("/crystals/X1");
+    await tab.hearOfChange();
+    await tab.answer();
+    await deliverFigures();
+    tab.showsNoFigures("Crystal X1 is gone.");
+
+    await tab.hearOfChange();
+    const deliverRefusal = await tab.answerLater();
+    const entered = await reviseCrystal();
+    await tab.hearOfChange();
+    await tab.answer();
+    await deliverRefusal();
+    tab.shows(entered, UP_TO_DATE);
+  },
 };
 
 const server = spawn(process.env.PROGRAM, { stdio: ["ignore", "pipe", "ignore"], timeout: 60_000 });
@@ -277,17 +373,13 @@ const exited = once(server, "exit");
 try {
   const [greeting] = await once(server.stdout, "data");
   assert.match(String(greeting), /^ready/);
-  await put("/amplifiers/U1", {
-    transconductance_na_per_v: 10_000_000,
-    input_capacitance_ff: 5_000,
-    output_capacitance_ff: 4_000,
-    swing_mv: 3_300,  // enough to need a series resistor
-  });
+  await put("/amplifiers/U1", amplifier);
 
   for (const [name, test] of Object.entries(tests)) {
     console.log(name);
     const first = await reviseCrystal();
     await test(await Tab.open(), first);
+    for (const events of openStreams.splice(0)) await events.cancel();
   }
 } finally {
   server.kill();

@@ -23,6 +23,8 @@ const everydaySteps = {
   "restart the server": (browser) => browser.service.restart(),
 };
 
+const deletionSteps = { "delete": (browser) => browser.service.delete() };
+
 const networkSteps = {
   "lose the network": (browser) => browser.service.loseNetwork(),
   "regain the network": (browser) => browser.service.regainNetwork(),
@@ -30,8 +32,10 @@ const networkSteps = {
 };
 
 // Takes drawn steps, some so close together that their calls overlap, and checks after every few.
-async function checkDrawnSessions(steps, check) {
-  for (let seed = 1; seed <= 100; seed++) {
+// Half of the sessions also delete the crystal.
+async function checkDrawnSessions(usualSteps, check) {
+  for (let seed = 1; seed <= 200; seed++) {
+    const steps = seed <= 100 ? usualSteps : { ...usualSteps, ...deletionSteps };
     const pick = picker(seed);
     const browser = new Browser();
     const taken = [];
@@ -52,7 +56,9 @@ async function checkDrawnSessions(steps, check) {
 }
 
 async function expectCaughtUp(browser) {
-  for (const tab of browser.inView) assert.equal(tab.shown, `rev ${browser.service.revision}: Up to date.`);
+  const { current } = browser.service;
+  const expected = current ? `rev ${current}: Up to date.` : "no figures: Crystal X1 is gone.";
+  for (const tab of browser.inView) assert.equal(tab.shown, expected);
   assert.ok(await browser.canFollowLink(), "a link loads");
 }
 
@@ -93,7 +99,7 @@ const tests = {
       await browser.wait(45);
       for (let look = 0; look < 5; look++) {
         await browser.wait(3);
-        for (const tab of browser.inView.filter((tab) => tab.revision !== browser.service.revision)) {
+        for (const tab of browser.inView.filter((tab) => tab.revision !== browser.service.current)) {
           assert.match(tab.shown, /may be out of date/);
         }
       }
@@ -115,6 +121,22 @@ const tests = {
     }
 
     browser.show(...browser.tabs.slice(1));
+    await browser.wait(3);
+    await expectCaughtUp(browser);
+  },
+
+  async "a page goes on saying that its part is gone, whether or not it saw the deletion"() {
+    const browser = new Browser();
+    const tabs = [browser.open(), browser.open({ hidden: true })];
+    await browser.wait(1);
+    browser.service.delete();
+    browser.show(...tabs);
+    for (let look = 0; look < 300; look++) {
+      await browser.wait(0.2);
+      for (const tab of tabs) assert.equal(tab.shown, "no figures: Crystal X1 is gone.");
+    }
+
+    browser.service.revise();
     await browser.wait(3);
     await expectCaughtUp(browser);
   },
