@@ -1,5 +1,6 @@
 // Deleting datasheets, through the running server.
-import server/scenarios { Reply, anonymous, checkpoint, kill, power_loss, start }
+import tasks
+import server/scenarios { Reply, anonymous, checkpoint, kill, power_loss, set_disk_fault, start }
 import ./datasheets { Crystal }
 import ./engineer { put_amplifier, put_crystal }
 import ./examples { expect_report, with_parts }
@@ -169,5 +170,73 @@ test "an open comparison hears when its part is deleted or comes back, and no ot
     expect other.read_for(2s).is_empty()
     _ = put_amplifier("U3", samples.amplifier())
     expect other.next(2s).contains("changed")
+  })
+}
+
+test "whatever fails, an acknowledged deletion stays done, and its revision isn't used again" {
+  with_parts(() => {
+    (path, spared) = each(("/crystals/X16", "/pairs/X25/U1"), ("/amplifiers/U1", "/pairs/X16/U3"))
+    sheet = anonymous().get(path)
+    report = anonymous().get("/pairs/X16/U1").body
+    other_report = anonymous().get(spared).body
+    reply = simulate(() => anonymous().delete(path))
+
+    is_gone = anonymous().get(path).status() == 404
+    if reply.end is :status(204) { expect is_gone }
+    if is_gone {
+      expect anonymous().get("/pairs/X16/U1").status() == 404
+    } else {
+      expect anonymous().get("/pairs/X16/U1").body == report
+      delete(path)
+    }
+
+    power_loss()
+    start([])
+    expect anonymous().get(path).status() == 404
+    expect anonymous().get(spared).body == other_report
+    expect anonymous().put(path, sheet.json_at("values")).int_at("revision") == 2
+  })
+}
+
+test "a deletion that the disk has no room for is refused, and changes nothing" {
+  with_parts(() => {
+    path = each("/crystals/X16", "/amplifiers/U1")
+    before = anonymous().get("/pairs/X16/U1").body
+    set_disk_fault(:full)
+    expect anonymous().delete(path).status() == 507
+    expect anonymous().get("/pairs/X16/U1").body == before
+
+    set_disk_fault(:ok)
+    delete(path)
+  })
+}
+
+test "of engineers who delete a part at once, one is told that it's done, and none is served it" {
+  with_parts(() => {
+    expect_report("X16/U1", "passes=true")
+    statuses = simulate(only: [], () => tasks.map_index(3, _ => {
+      status = anonymous().delete("/crystals/X16").status()
+      expect_unknown("/pairs/X16/U1", "crystal", "X16")
+      status
+    }))
+
+    expect statuses.sorted() == [204, 404, 404]
+  })
+}
+
+test "revisions that race a deletion each get a number of their own" {
+  with_parts(() => {
+    (revisions, _) = simulate(
+      only: [],
+      () => tasks.all(
+        () => tasks.map_index(2, i => {
+          put_crystal("X16", samples.crystal_with_resistance(50 + i)).int_at("revision")
+        }),
+        () => delete("/crystals/X16"),
+      ),
+    )
+
+    expect revisions.sorted() == [2, 3]
+    expect put_crystal("X16", samples.crystal()).int_at("revision") == 4
   })
 }

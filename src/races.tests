@@ -1,4 +1,5 @@
-// Revisions that commit while a report, a sheet or a comparison is being worked out.
+// Revisions and deletions that commit while a report, a sheet or a comparison is being worked out.
+import json
 import tasks
 import server/cached
 import server/scenarios { Reply, anonymous, wait }
@@ -82,6 +83,34 @@ test "a request that's overtaken five times running gets 503, and no figures" {
     expect reply.status() == 503 and reply.text_at("error") == "being_revised"
     expect reply.header("retry-after") == "1"
     expect anonymous().get(path).status() == 200
+  })
+}
+
+test "a request that a deletion overtakes gets 404, or the new figures if the part is back" {
+  path = paths[each(0..paths.size)]
+  with_slow_sweeps(() => {
+    is_kept = each(false, true)
+    if is_kept { expect anonymous().get(path).status() == 200 }
+
+    (kind, part, changed) = each(
+      ("crystal", "X1", json.encode(samples.crystal_with_resistance(400))),
+      ("amplifier", "U1", json.encode(samples.amplifier_with_swing(3_000))),
+    )
+
+    comes_back = each(false, true)
+    (reply, _) = tasks.all(
+      () => anonymous().get(path),
+      () => {
+        wait(500ms)
+        expect anonymous().delete("/{kind}s/{part}").status() == 204
+        if comes_back {
+          expect anonymous().put("/{kind}s/{part}", changed).status() == 201
+        }
+      },
+    )
+
+    expect reply.status() == if comes_back { 200 } else { 404 }
+    expect reply.body == anonymous().get(path).body
   })
 }
 

@@ -1,5 +1,5 @@
 #!/usr/bin/env python3
-"""Runs the built server with full catalogs, its largest requests, and engineers who race."""
+"""Runs the built server with full catalogs, its largest requests, engineers who race, and deletions."""
 import http.client
 import json
 import os
@@ -8,6 +8,7 @@ import subprocess
 import threading
 import time
 from concurrent.futures import ThreadPoolExecutor
+from contextlib import contextmanager
 
 MAX_PARTS = 10_000
 CRYSTAL = {
@@ -68,6 +69,41 @@ def fill_catalogs():
         expect(507, "PUT", f"/{kind}/{part(MAX_PARTS)}", values)
 
 
+def make_room():
+    for kind, values in [("crystals", CRYSTAL), ("amplifiers", AMPLIFIER)]:
+        expect(507, "PUT", f"/{kind}/Y1", values)
+        assert expect(204, "DELETE", f"/{kind}/{part(MAX_PARTS - 1)}") == ""
+        assert json.loads(expect(201, "PUT", f"/{kind}/Y1", values))["revision"] == 1
+        expect(507, "PUT", f"/{kind}/Y2", values)
+
+        # Being refused for want of room costs the deleted part no revision.
+        expect(507, "PUT", f"/{kind}/{part(MAX_PARTS - 1)}", values)
+        expect(204, "DELETE", f"/{kind}/Y1")
+        assert json.loads(expect(201, "PUT", f"/{kind}/{part(MAX_PARTS - 1)}", values))["revision"] == 2
+
+
+def empty_catalogs():
+    """Deletes half of each page while it goes through each list, and then the rest."""
+    for kind, values in [("crystals", CRYSTAL), ("amplifiers", AMPLIFIER)]:
+        with ThreadPoolExecutor(32) as pool:
+
+            def delete(parts):
+                list(pool.map(lambda name: expect(204, "DELETE", f"/{kind}/{name}"), parts))
+
+            listed, cursor = [], ""
+            while cursor is not None:
+                page = json.loads(expect(200, "GET", f"/{kind}?limit=200&from={cursor}"))
+                parts, cursor = [item["part"] for item in page["items"]], page["next"]
+                listed += parts
+                delete(parts[1::2])
+            assert listed == [part(n) for n in range(MAX_PARTS)]
+            delete(listed[::2])
+
+        # More than 10,000 part numbers have now been deleted, and they take no room.
+        expect(201, "PUT", f"/{kind}/Y2", values)
+        expect(204, "DELETE", f"/{kind}/Y2")
+
+
 def compare_twice(name, query):
     for cache in ["cold", "warm"]:
         began = time.monotonic()
@@ -96,6 +132,11 @@ def send_largest_reads():
     changes = (line for line in stream.getresponse() if b"changed" in line)
     next(changes)
     expect(200, "PUT", f"/crystals/{part(199)}", {**CRYSTAL, "max_drive_uw": 1})
+    next(changes)
+    expect(204, "DELETE", f"/crystals/{part(199)}")
+    next(changes)
+    assert part(199) in json.loads(expect(404, "GET", f"/compare?{query}"))["message"]
+    expect(201, "PUT", f"/crystals/{part(199)}", CRYSTAL)
     next(changes)
     stream.close()
 
@@ -163,14 +204,27 @@ def race_revisions():
             reader.result()
 
 
-with open("server.log", "w") as log:
-    server = subprocess.Popen([os.environ["PROGRAM"]], stdout=subprocess.PIPE, stderr=log)
-try:
-    assert server.stdout.readline().startswith(b"ready")
+@contextmanager
+def running_server():
+    with open("server.log", "a") as log:
+        server = subprocess.Popen([os.environ["PROGRAM"]], stdout=subprocess.PIPE, stderr=log)
+    try:
+        assert server.stdout.readline().startswith(b"ready")
+        local.connection = connect()
+        yield
+    finally:
+        server.kill()
+        server.wait()
+
+
+with running_server():
     fill_catalogs()
+    make_room()
     send_largest_reads()
     send_slowest_searches()
     race_revisions()
-finally:
-    server.terminate()
-    server.wait()
+    empty_catalogs()
+
+with running_server():
+    assert "<option>" not in expect(200, "GET", "/")
+    assert json.loads(expect(201, "PUT", f"/crystals/{part(1)}", CRYSTAL))["revision"] == 500
