@@ -1,6 +1,6 @@
-// Draws datasheets and revisions, and compares the report, the sheet and the comparison with one
-// plain model. The model takes only the two formulas and the list of resistors from the program,
-// which circuit.tests and resistors.tests check.
+// Draws datasheets, revisions and deletions, and compares the report, the sheet and the comparison
+// with one plain model. The model takes only the two formulas and the list of resistors from the
+// program, which circuit.tests and resistors.tests check.
 import json
 import server/scenarios { Reply, anonymous, power_loss, start }
 import ./boards { Board, SeriesResistor, Stray }
@@ -16,27 +16,45 @@ with scenarios
 // A crystal and an amplifier may have the same part number, and each of these names one of both.
 type Part = b | a
 
-type Step = crystal(Part, Crystal) | amplifier(Part, Amplifier) | power_loss
+type Kind = crystal | amplifier
 
+type Step = crystal(Part, Crystal) | amplifier(Part, Amplifier) | delete(Kind, Part) | power_loss
+
+// A deleted part keeps its last datasheet here, and is also in `deleted`.
 data Model {
   crystals: Map<Part, Datasheet<Crystal>> = Map(),
   amplifiers: Map<Part, Datasheet<Amplifier>> = Map(),
+  deleted: List<(Kind, Part)> = [],
 }
 
-fn enter<T: Copy + Equal + Owned>(edit catalog: Map<Part, Datasheet<T>>, part: Part, values: T) {
+fn enter<T: Copy + Equal + Owned>(
+  edit catalog: Map<Part, Datasheet<T>>,
+  part: Part,
+  values: T,
+  was_deleted: Bool,
+) {
   edit sheet = catalog.get_or_insert(part, Datasheet { revision: 1, values })
-  if sheet.values != values { sheet = Datasheet { revision: sheet.revision + 1, values } }
+  if was_deleted or sheet.values != values {
+    sheet = Datasheet { revision: sheet.revision + 1, values }
+  }
 }
 
 fn Model.take_step(edit self, step: Step) {
   match step {
     :crystal(part, values) => {
-      enter(edit @crystals, part, values)
+      enter(edit @crystals, part, values, @deleted.has((:crystal, part)))
+      @deleted.retain(gone => gone != (:crystal, part))
       expect put_crystal(part.name, values).int_at("revision") == @crystals[part].revision
     }
     :amplifier(part, values) => {
-      enter(edit @amplifiers, part, values)
+      enter(edit @amplifiers, part, values, @deleted.has((:amplifier, part)))
+      @deleted.retain(gone => gone != (:amplifier, part))
       expect put_amplifier(part.name, values).int_at("revision") == @amplifiers[part].revision
+    }
+    :delete(kind, part) => {
+      expect anonymous().delete("/{kind.name}s/{part.name}").status()
+        == if @deleted.has((kind, part)) { 404 } else { 204 }
+      @deleted.push_unique((kind, part))
     }
     :power_loss => {
       power_loss()
@@ -153,27 +171,65 @@ fn Model.expect_verdict(self, x: Part, u: Part, asked: Asked, board: Board, row:
   expect row[7] == "{load.with_commas()} fF{if is_on_load { "" } else { ", off load" }}"
 }
 
+fn Model.remaining(self, kind: Kind) -> List<Part> {
+  Part.all.filter(part => not @deleted.has((kind, part)))
+}
+
+// Checks that a request for these parts is refused, in the name of one that's deleted.
+fn Model.expect_gone(self, path: Str, named: [(Kind, Part)]) {
+  reply = anonymous().get(path)
+  expect reply.status() == 404
+  expect named.any(((kind, part)) => {
+    @deleted.has((kind, part))
+      and reply.text_at("error") == "unknown_{kind.name}"
+      and reply.text_at("message").ends_with(" {part.name}")
+  })
+}
+
+fn Model.expect_deleted_refused(self, asked: Asked) {
+  for (kind, part) in @deleted {
+    expect anonymous().get("/{kind.name}s/{part.name}").status() == 404
+    @expect_gone("/compare?crystal=b&crystal=a&amplifier=b&amplifier=a&{asked.query()}", @deleted)
+    for other in Part.all {
+      (x, u) = if kind is :crystal { (part, other) } else { (other, part) }
+      for route in ["", "/sweep.csv"] {
+        @expect_gone("/pairs/{x.name}/{u.name}{route}?{asked.query()}", [
+          (:crystal, x),
+          (:amplifier, u),
+        ])
+      }
+    }
+  }
+}
+
 fn Model.expect_served(self, asked: Asked) {
-  for part in Part.all {
+  @expect_deleted_refused(asked)
+  (xs, us) = (@remaining(:crystal), @remaining(:amplifier))
+  for part in xs {
     crystal = anonymous().get("/crystals/{part.name}")
     expect json.decode<Datasheet<Crystal>>(crystal.body) == @crystals[part]
+  }
+
+  for part in us {
     amplifier = anonymous().get("/amplifiers/{part.name}")
     expect json.decode<Datasheet<Amplifier>>(amplifier.body) == @amplifiers[part]
   }
 
+  if xs.is_empty() or us.is_empty() { return }
+
   // The parts aren't in the store's order, and one is named twice.
-  selection = "crystal=b&crystal=a&crystal=b&amplifier=b&amplifier=a"
-  page = anonymous().get("/compare?{selection}&{asked.query()}")
+  selection = (xs + [xs[0]]).map(x => "crystal={x.name}") + us.map(u => "amplifier={u.name}")
+  page = anonymous().get("/compare?{selection.join("&")}&{asked.query()}")
   expect page.body.contains("needs a margin of {hundredths(asked.required)}.")
   expect page.body.contains("stray capacitance is {asked.stray.with_commas()} fF")
   links = sheet_links(page)
   rows = rows_of(page)
-  expect rows.size == 6 and rows[4..] == rows[..2]
-  for i, x in Part.all {
-    for j, u in Part.all {
+  expect rows.size == (xs.size + 1) * us.size and rows.last_items(us.size) == rows[..us.size]
+  for i, x in xs {
+    for j, u in us {
       board = board_for(@crystals[x].values, @amplifiers[u].values, asked)
-      @expect_verdict(x, u, asked, board, rows[2 * i + j])
-      for path in ["/pairs/{x.name}/{u.name}/sweep.csv?{asked.query()}", links[2 * i + j]] {
+      @expect_verdict(x, u, asked, board, rows[us.size * i + j])
+      for path in ["/pairs/{x.name}/{u.name}/sweep.csv?{asked.query()}", links[us.size * i + j]] {
         @expect_sheet(x, u, board, anonymous().get(path))
       }
     }
@@ -228,5 +284,22 @@ test "they agree on pairs that pass in just part of their band, and on values th
       :amplifier(:a, Amplifier { ..samples.amplifier(), input_capacitance_ff: 20_000 }),
     ],
     Asked { required: 2_819, stray: each(0, 11_500), resistor: each(some(0), some(1_000), none) },
+  )
+}
+
+test "they agree as parts are deleted, and entered again with the same values or others" {
+  expect_agreement(
+    [samples.crystal(), samples.crystal_with_resistance(50)],
+    [samples.amplifier(), samples.strong_amplifier()],
+    [
+      :delete(:crystal, :b),
+      :delete(:amplifier, :a),
+      :delete(:crystal, :b),
+      :crystal(:b, samples.crystal_with_resistance(400)),
+      :delete(:amplifier, :b),
+      :power_loss,
+      :amplifier(:a, samples.strong_amplifier()),
+    ],
+    Asked { required: 500, stray: 0, resistor: none },
   )
 }
