@@ -106,6 +106,17 @@ fn delete<T: Copy + Equal + Owned>(
   edit deleted: Deletions,
   part: Str,
 ) -> Response {
+  // It's refused just if there's no such part. Either way there's none afterward.
+  claim succeeds == (old catalog).has(part)
+  claim not catalog.has(part)
+
+  // No other part is touched.
+  claim every other: Text {
+    other == part
+      or (catalog.get(other) == (old catalog).get(other)
+        and deleted.get(other) == (old deleted).get(other))
+  }
+
   sheet = error.found(catalog.get(part))
   catalog.remove(part)
   deleted.put(part, sheet.revision)

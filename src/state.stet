@@ -45,6 +45,16 @@ pub State is saved_state.Stored {
 
     // No route enters an amplifier's values without counting a revision, or loses that count.
     proved require kept_amplifiers
+
+    // No route lets a revision's number stand for other values.
+    if not tx.skips_proof {
+      proved require reuses_no_number(
+        before.crystals, before.deleted_crystals, crystals, deleted_crystals,
+      )
+      proved require reuses_no_number(
+        before.amplifiers, before.deleted_amplifiers, amplifiers, deleted_amplifiers,
+      )
+    }
   }
 }
 
@@ -63,4 +73,25 @@ fn counts_revisions<T: Copy + Equal + Owned>(
     and deleted.all_changes(deleted_before, (part, _, _) => {
       catalog_before.has(part) and not catalog.has(part)
     })
+}
+
+// Each part's count never falls, whether or not it's deleted. Its datasheet is the one that it had,
+// or has a number that it never had.
+spec fn reuses_no_number<T: Copy + Equal + Owned>(
+  catalog_before: Catalog<T>,
+  deleted_before: Deletions,
+  catalog: Catalog<T>,
+  deleted: Deletions,
+) -> Bool {
+  every part: Text {
+    last_revision(catalog, deleted, part) >= last_revision(catalog_before, deleted_before, part)
+      and if catalog.row(part) is some(sheet) {
+        catalog_before.row(part) == sheet
+          or sheet.revision > last_revision(catalog_before, deleted_before, part)
+      }
+  }
+}
+
+spec fn last_revision<T: Copy + Owned>(catalog: Catalog<T>, deleted: Deletions, part: Str) -> Int {
+  catalog.row(part)?.revision else deleted.row(part) else 0
 }
