@@ -49,6 +49,7 @@ pub fn choose(
   // A candidate that fails nearly always does so at the top of the band, so that's tried first.
   downward = sweeps.frequencies(crystal.band).reversed()
   for at, series_resistor_ohm in candidates {
+    // Each smaller candidate has failed, so the first to pass is the smallest.
     invariant every ohms in candidates[..at] {
       report_says(false, crystal, amplifier, stray_ff, ohms, required)
     }
