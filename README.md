@@ -7,7 +7,7 @@ An HTTP service that tells whether a quartz crystal and an oscillator amplifier 
     stet build
     tmp/main
 
-It listens on http://127.0.0.1:8080 and saves its data in data/. `HOST`, `PORT` and `DATA` change those. **Nobody signs in, so anyone who can reach it can revise any datasheet.**
+It listens on http://127.0.0.1:8080 and saves its data in data/. `HOST`, `PORT` and `DATA` change those. **Nobody signs in, so anyone who can reach it can revise or delete any datasheet.**
 
 Enter a crystal and an amplifier, and ask about the pair:
 
@@ -31,14 +31,21 @@ The report has the worst figures in the band, the capacitors to fit from each en
 | Route | What it does |
 |-|-|
 | `PUT /crystals/:part`, `PUT /amplifiers/:part` | Enters a whole datasheet, or its next revision |
+| `DELETE /crystals/:part`, `DELETE /amplifiers/:part` | Deletes a datasheet, and answers 204, or 404 if there's no such part. The part number may be used again, and its revisions then go on from the last |
 | `GET /crystals/:part`, `GET /amplifiers/:part` | Shows the current revision |
 | `GET /crystals`, `GET /amplifiers` | Lists them, up to `?limit=200` at a time. Pass a page's `next` as `?from=` |
 | `GET /pairs/:crystal/:amplifier` | Reports on a pair |
 | `GET /pairs/:crystal/:amplifier/sweep.csv` | Downloads each point's frequency, negative resistance, margin and drive level. Its name has the revisions, and the resistor and the stray unless both are 0, as in `X16-r1_U3-r1_5600ohm_0ff.csv` |
 | `GET /` | A page for choosing parts to compare |
-| `GET /compare?crystal=…&amplifier=…` | A page that compares each crystal named with each amplifier, and refreshes when one is revised, while it's in view. Each row has its resistor and its load, and links to its sheet |
+| `GET /compare?crystal=…&amplifier=…` | A page that compares each crystal named with each amplifier, and refreshes when one is revised, while it's in view. If one is deleted, it takes down its figures and says which. Each row has its resistor and its load, and links to its sheet |
 | `GET /compare/events?…` | The server-sent events that refresh that page |
 | `GET /healthz` | Says whether the service is ready |
+
+A report, a sheet or a comparison that names a deleted or unknown part gets 404, with `unknown_crystal` or `unknown_amplifier`:
+
+```json
+{"error":"unknown_crystal","message":"there's no crystal X61","part":"X61"}
+```
 
 The report, the sheet and the comparison take these query fields, as in `?stray_ff=3000&series_resistor_ohm=auto`. A bad, repeated or unknown field gets a 400 that names it.
 
@@ -56,6 +63,7 @@ Every datasheet value is a whole number from 1 up, in the unit that ends its nam
 
 - **Drive levels are whole microwatts.** The lowest maximum that can be entered is 1 µW. Some watch crystals allow only 0.5 µW, and a pass against 1 µW doesn't show that one of those is safe. Nor does the resistor that `auto` chooses for it, which only brings the drive down to 1 µW.
 - **A browser can have five comparisons in view at once.** It has six HTTP/1.1 connections to the service, and each comparison in view keeps one. With six, none refreshes, and no other page loads until one is hidden or closed. They warn after 45 seconds. An HTTP/2 proxy should lift the limit.
+- **A deleted part's number and last revision are kept for good,** so that no revision's number stands for other values. They take about 50 bytes of memory, and none of the room for 10,000 parts of each kind. Once anything has been deleted, a release from before the `DELETE` routes won't start on the data.
 
 ## The circuit
 
@@ -89,12 +97,14 @@ Negative resistance and margin are rounded down, and drive level and load are ro
 - The search for `auto` finds a candidate with which the pair's full sweep passes, and no smaller one passes. Or else it gives 0, and no candidate passes. Each pair's resistor comes from the search that's kept for its revisions and the request's stray and factor.
 - A capacitor to fit brings its leg to twice the load, or is 0 if the pin and the stray are already over that. A pair is off load exactly when one of its legs is over.
 - A report shows the resistor and the stray of its sweep. It has the revisions and the verdict of the pair that was asked for. A report and a comparison are judged by the factor that was asked for.
-- The function that enters a datasheet puts those values under that part number, and changes no other of its kind. No route removes a datasheet, or changes its values without raising its revision by one.
+- The function that enters a datasheet puts those values under that part number, and changes no other of its kind.
+- The function that deletes a datasheet removes the one under that part number, and changes no other of its kind. It refuses exactly when there's no such part.
+- No route changes a datasheet's values without raising its revision by one, or gives a part a revision number that it has had before, even if it was deleted in between.
 
-These proofs stop before the JSON, CSV or HTML of a response is written. That the sheet, the comparison and the `PUT` routes pass on the parts and datasheet values that a request gave is only tested. The proofs take it that the store, the cache and the server work as their authors say, and they don't cover a request that panics.
+These proofs stop before the JSON, CSV or HTML of a response is written. That the sheet, the comparison and the `PUT` and `DELETE` routes pass on the parts, their kinds and the datasheet values that a request gave is only tested. The proofs take it that the store, the cache and the server work as their authors say, and they don't cover a request that panics.
 
 **Checked on every request**
-- After its sweeps, a request reads the datasheets again, and only uses answers that are for those revisions. It's proved that no route can reach the formulas or the cache without that check, that each verdict and margin is on a sweep that the same request checked, and that the report, the sheet and the comparison don't sleep or wait for a task afterward. A response that's already being written or sent when a revision commits isn't called back.
+- After its sweeps, a request reads the datasheets again, and only uses answers that are for those revisions, so a part that was deleted meanwhile gets 404. It's proved that no route can reach the formulas or the cache without that check, that each verdict and margin is on a sweep that the same request checked, and that the report, the sheet and the comparison don't sleep or wait for a task afterward. A response that's already being written or sent when a revision or a deletion commits isn't called back.
 - A sweep that's read from the cache is refused unless it records the values of both datasheets that come with it.
 - It's also refused unless it records the stray that was asked for, and the resistor that was asked for or chosen. It's proved that no answer skips that check, and that the report, the sheet and the comparison pass on their query's fields.
 
@@ -103,10 +113,11 @@ These proofs stop before the JSON, CSV or HTML of a response is written. That th
 - That with no resistor and no stray the figures are exactly those of the earlier formulas.
 - The list of candidates, the figure in `load_ff`, and that `auto` gives the same report as its resistor by number.
 - Reading the query, and refusing a bad, repeated or unknown field.
-- That reports, sheets and comparisons show what was worked out, including a sheet's name and a row's link. All three are compared with one plain model, on drawn datasheets, boards and revisions, and each is raced against revisions of both kinds.
-- That sweeps and searches are reused, and that an acknowledged revision of either kind survives a crash, a power loss or a full disk.
-- That an open comparison is told of each revision, and the limit on how many can be open.
-- The script that refreshes a comparison, src/compare.js, with slow replies, failures, many open tabs and connections that die silently. It runs in Node.js with stand-ins for the browser, against the built server and a simulated one. Those tests are skipped unless there's a `nodejs` command, or `NODEJS` names another.
+- That reports, sheets and comparisons show what was worked out, including a sheet's name and a row's link. All three are compared with one plain model, on drawn datasheets, boards, revisions and deletions, and each is raced against revisions and deletions of both kinds.
+- That sweeps and searches are reused, and that an acknowledged revision or deletion of either kind survives a crash, a power loss or a full disk.
+- That a deleted part leaves its list and the first page and frees its room, that someone partway through a list gets each remaining part once, and that a 404 names the unknown part.
+- That an open comparison is told of each revision and deletion, and the limit on how many can be open.
+- The script that refreshes a comparison, src/compare.js, with deleted parts, slow replies, failures, many open tabs and connections that die silently. It runs in Node.js with stand-ins for the browser, against the built server and a simulated one. Those tests are skipped unless there's a `nodejs` command, or `NODEJS` names another.
 
 **Not tested**
 - The pages and their script haven't been run in a real browser.
