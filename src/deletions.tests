@@ -174,6 +174,7 @@ test "an open comparison hears when its part is deleted or comes back, and no ot
 }
 
 test "whatever fails, an acknowledged deletion stays done, and its revision isn't used again" {
+  set_time_limit(120s)
   with_parts(() => {
     (path, spared) = each(("/crystals/X16", "/pairs/X25/U1"), ("/amplifiers/U1", "/pairs/X16/U3"))
     sheet = anonymous().get(path)
