@@ -89,31 +89,31 @@ Negative resistance and margin are rounded down, and drive level and load are ro
 ## What's proved, and what isn't
 
 **Proved**
-- A sweep is judged to pass exactly when, at each of its points, the margin meets the required factor and the drive level is at or below the crystal's maximum. One whose negative resistance is under the motional resistance never passes.
-- A verdict's negative resistance, margin and drive level are the worst in its sweep, and the factor and the maximum that it shows are the ones that it judged by.
-- Every sweep frequency lies inside the crystal's band, the frequencies strictly increase, and they include both edges. Each point has what the code for the two formulas gives for that crystal, amplifier, resistor, stray and frequency.
-- A sweep was made from the crystal's and the amplifier's revisions that come with it. The cache's JSON loses nothing, and no two sweeps or searches have the same JSON for a key if their revisions or fields differ.
-- Answers are for the stored datasheets of the parts that were asked for, each crystal with each amplifier, in order, as one look at the store found them.
-- The search for `auto` finds a candidate with which the pair's full sweep passes, and no smaller one passes. Or else it gives 0, and no candidate passes. Each pair's resistor comes from the search that's kept for its revisions and the request's stray and factor.
-- A capacitor to fit brings its leg to twice the load, or is 0 if the pin and the stray are already over that. A pair is off load exactly when one of its legs is over.
-- A report shows the resistor and the stray of its sweep. It has the revisions and the verdict of the pair that was asked for. A report and a comparison are judged by the factor that was asked for.
-- The function that enters a datasheet puts those values under that part number, and changes no other of its kind.
-- The function that deletes a datasheet removes the one under that part number, and changes no other of its kind. It refuses exactly when there's no such part.
-- No route changes a datasheet's values without raising its revision by one, or gives a part a revision number that it has had before, even if it was deleted in between.
+- A pair passes exactly when, at each point of its sweep, the margin meets the required factor and the drive level is at or below the crystal's maximum. It never passes if its negative resistance is under the motional resistance at one of those points.
+- A report's negative resistance, margin and drive level are the worst in its sweep. The factor and the maximum that it shows are the ones that it was judged by.
+- Every sweep frequency lies inside the crystal's band, the frequencies strictly increase, and they include both edges. Each point's figures are worked out for its own frequency, and for the sweep's crystal, amplifier, resistor and stray.
+- A report is for the stored datasheets of the two parts that you asked for, and shows their revisions and its sweep's resistor and stray. A comparison's sweeps are for each crystal with each amplifier, in order, as their datasheets all stood at one moment.
+- A report and a comparison are judged by the factor that you asked for.
+- Keeping a sweep changes none of its figures. Sweeps and searches for different revisions or boards are kept apart, and so are searches for different factors.
+- The search for `auto` gives the smallest candidate with which the pair passes, or 0 if none does. That a request for `auto` gets the result of that search, by the request's own factor, is only tested.
+- A capacitor to fit brings its leg to twice the load, or is 0 if the pin and the stray are already over that. A pair is off load exactly when one of its legs is over. That a report shows these for the right pin and stray is only tested.
+- Entering a datasheet stores those values under that part number, and changes no other part of its kind.
+- Deleting a datasheet removes that part, and no other of its kind. If there's no such part, it's refused.
+- Each change to a datasheet's values raises its revision by one. A part never gets a revision number that it has had before, even if it was deleted in between.
 
-These proofs stop before the JSON, CSV or HTML of a response is written. That the sheet, the comparison and the `PUT` and `DELETE` routes pass on the parts, their kinds and the datasheet values that a request gave is only tested. The proofs take it that the store, the cache and the server work as their authors say, and they don't cover a request that panics.
+The proofs leave out the two ends of a request. It's only tested that the sheet, the comparison, `PUT` and `DELETE` act on the parts, kinds and values that you sent, and that each response's JSON, CSV or HTML shows what was worked out. The proofs also take it that Stet's store, cache and server work as their authors say, and they don't cover a request that panics.
 
 **Checked on every request**
-- After its sweeps, a request reads the datasheets again, and only uses answers that are for those revisions, so a part that was deleted meanwhile gets 404. It's proved that no route can reach the formulas or the cache without that check, that each verdict and margin is on a sweep that the same request checked, and that the report, the sheet and the comparison don't sleep or wait for a task afterward. A response that's already being written or sent when a revision or a deletion commits isn't called back.
-- A sweep that's read from the cache is refused unless it records the values of both datasheets that come with it.
-- It's also refused unless it records the stray that was asked for, and the resistor that was asked for or chosen. It's proved that no answer skips that check, and that the report, the sheet and the comparison pass on their query's fields.
+- Once a revision or a deletion commits, you're not served an answer from the older datasheet. After its sweeps, a request reads the datasheets again. It starts over if one was revised, and gets 404 if one was deleted. It's proved that no route gets figures without that check, and that the report, the sheet and the comparison wait for nothing after it. But a response that's already being written or sent isn't called back.
+- A kept sweep is refused unless it records the values of both datasheets that it's served for.
+- It's also refused unless it records the stray and the resistor that you asked for, or the resistor that `auto` chose. For the stray, and for a resistor that you give by number, it's proved that no report, sheet or comparison skips that check.
 
 **Only tested**
 - The formulas, against calculations by hand and a separate model of the network, and that the points are evenly spaced.
 - That with no resistor and no stray the figures are exactly those of the earlier formulas.
 - The list of candidates, the figure in `load_ff`, and that `auto` gives the same report as its resistor by number.
 - Reading the query, and refusing a bad, repeated or unknown field.
-- That reports, sheets and comparisons show what was worked out, including a sheet's name and a row's link. All three are compared with one plain model, on drawn datasheets, boards, revisions and deletions, and each is raced against revisions and deletions of both kinds.
+- What reports, sheets and comparisons show, including a sheet's name and a row's link. All three are compared with one plain model, on randomly drawn datasheets, boards, revisions and deletions, and each is raced against revisions and deletions of both kinds.
 - That sweeps and searches are reused, and that an acknowledged revision or deletion of either kind survives a crash, a power loss or a full disk.
 - That a deleted part leaves its list and the first page and frees its room, that someone partway through a list gets each remaining part once, and that a 404 names the unknown part.
 - That an open comparison is told of each revision and deletion, and the limit on how many can be open.
