@@ -45,6 +45,26 @@ test "a resistor lowers the drive, never raises the negative resistance, and can
   })
 }
 
+test "a pair with a series resistor isn't called on load, but can be called off load" {
+  with_parts(() => {
+    x25 = "X25/U3?series_resistor_ohm=auto"
+    expect_report(x25, "passes=true series_resistor_ohm=2700 margin=5.57 drive_uw=195")
+    expect_report(x25, "load_ff=10000 on_load=null")
+    expect anonymous().get("/pairs/{x25}").body
+      == anonymous().get("/pairs/X25/U3?series_resistor_ohm=2700").body
+    expect_report("{x25}&required_margin=10", "passes=false series_resistor_ohm=0 on_load=true")
+
+    expect_report("X16/U1?series_resistor_ohm=auto", "series_resistor_ohm=0 on_load=true")
+    expect_report("X16/U1?series_resistor_ohm=10", "on_load=null")
+    expect_report("X16/U1?stray_ff=14000&series_resistor_ohm=1000", "load_ff=9244 on_load=false")
+
+    page =
+      anonymous().get("/compare?crystal=X25&amplifier=U1&amplifier=U3&series_resistor_ohm=auto")
+    expect rows_of(page).map(row => row[5..8].join("; "))
+      == ["Passes; 0 Ω; 10,000 fF", "Passes; 2,700 Ω; 10,000 fF, but the resistor shifts it"]
+  })
+}
+
 test "a sheet's name gives its board, unless that's bare" {
   with_parts(() => {
     sheet = "/pairs/X16/U3/sweep.csv"
