@@ -126,7 +126,13 @@ fn Model.expect_verdict(self, x: Part, u: Part, asked: Asked, board: Board, row:
   output = amplifier.values.output_capacitance_ff + asked.stray
   (c1, c2) = (max(leg, input), max(leg, output))
   load = (c1 * c2 + c1 + c2 - 1) / (c1 + c2)
-  is_on_load = input <= leg and output <= leg
+  (on_load, load_remark) = if input > leg or output > leg {
+    ("false", ", off load")
+  } else if board.series_resistor_ohm == 0 {
+    ("true", "")
+  } else {
+    ("null", ", but the resistor shifts it")
+  }
 
   report = anonymous().get("/pairs/{x.name}/{u.name}?{asked.query()}")
   for (field, value) in [
@@ -147,7 +153,7 @@ fn Model.expect_verdict(self, x: Part, u: Part, asked: Asked, board: Board, row:
     ("series_resistor_ohm", "{board.series_resistor_ohm}"),
     ("stray_ff", "{asked.stray}"),
     ("load_ff", "{load}"),
-    ("on_load", "{is_on_load}"),
+    ("on_load", on_load),
   ] {
     expect (field, report.json_at(field)) == (field, value)
   }
@@ -168,7 +174,7 @@ fn Model.expect_verdict(self, x: Part, u: Part, asked: Asked, board: Board, row:
   }
 
   expect row[6] == "{board.series_resistor_ohm.with_commas()} Ω{remark}"
-  expect row[7] == "{load.with_commas()} fF{if is_on_load { "" } else { ", off load" }}"
+  expect row[7] == "{load.with_commas()} fF{load_remark}"
 }
 
 fn Model.remaining(self, kind: Kind) -> List<Part> {

@@ -61,6 +61,11 @@ fn show(
       and sent.stray_ff == current.sweep.board.stray_ff
   }
 
+  // A pair with a series resistor is never called on load.
+  claim before http.json_of<Report>(_, sent) {
+    if sent.on_load == true { sent.series_resistor_ohm == 0 }
+  }
+
   queries.refuse_unknown_fields<Criteria>(request)
   answer = answers.for_pair(crystal, amplifier, criteria)
   pair = answer.pair
