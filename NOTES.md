@@ -15,6 +15,7 @@ None.
 9. With no resistor and no stray, every figure is as it was before the service took those fields.
 10. A deletion that I was told is done isn't undone by a restart or a crash.
 11. Deleting a part changes no other part's datasheet, and no answer that doesn't involve it.
+12. A pair with a series resistor is never called on load.
 
 ## Other rules
 - A pair has one sweep for each resistor and stray, whatever factor is asked for, and whether `auto` or a number gave the resistor. It has one search for each stray and factor.

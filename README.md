@@ -18,7 +18,7 @@ Enter a crystal and an amplifier, and ask about the pair:
     curl 127.0.0.1:8080/pairs/X16/U1
     curl -OJ 127.0.0.1:8080/pairs/X16/U1/sweep.csv
 
-The report has the worst figures in the band, the capacitors to fit from each end of the crystal to ground, and the load that the crystal then sees. `on_load` says whether that's the crystal's load capacitance. Being off load doesn't fail a pair.
+The report has the worst figures in the band, the capacitors to fit from each end of the crystal to ground, and the load that they make.
 
 ```json
 {"crystal":"X16","crystal_revision":1,"amplifier":"U1","amplifier_revision":1,
@@ -27,6 +27,8 @@ The report has the worst figures in the band, the capacitors to fit from each en
  "input_capacitor_ff":11000,"output_capacitor_ff":12000,
  "series_resistor_ohm":0,"stray_ff":0,"load_ff":8000,"on_load":true}
 ```
+
+`load_ff` counts only the capacitances. **A series resistor can move the real load either way, and the frequency then has to be measured on the board.** So `on_load` is false if `load_ff` isn't the crystal's load capacitance. Otherwise it's true if the resistor used is 0, and `null` if it isn't, where a comparison's row reads as in "10,000 fF, but the resistor shifts it". The load never fails a pair.
 
 | Route | What it does |
 |-|-|
@@ -67,7 +69,7 @@ Every datasheet value is a whole number from 1 up, in the unit that ends its nam
 
 ## The circuit
 
-It's a Pierce oscillator. Its legs C1 and C2, from each end of the crystal to ground, are twice the crystal's load capacitance, or the pin's capacitance plus the stray if that's more. The capacitor to fit is the leg less the pin and the stray. The crystal's load is Cs = C1·C2 / (C1 + C2). C0 is the shunt capacitance, Rm is the motional resistance, and V is `swing_mv`, the peak-to-peak swing at whichever pin swings more. With no series resistor:
+It's a Pierce oscillator. Its legs C1 and C2, from each end of the crystal to ground, are twice the crystal's load capacitance, or the pin's capacitance plus the stray if that's more. The capacitor to fit is the leg less the pin and the stray. Their load on the crystal, `load_ff`, is Cs = C1·C2 / (C1 + C2). C0 is the shunt capacitance, Rm is the motional resistance, and V is `swing_mv`, the peak-to-peak swing at whichever pin swings more. With no series resistor:
 
     negative resistance = gm·C1·C2 / ((gm·C0)² + ω²·(C1·C2 + C0·C1 + C0·C2)²)
     margin              = negative resistance / Rm
@@ -97,6 +99,7 @@ Negative resistance and margin are rounded down, and drive level and load are ro
 - Keeping a sweep changes none of its figures. Sweeps and searches for different revisions or boards are kept apart, and so are searches for different factors.
 - The search for `auto` gives the smallest candidate with which the pair passes, or 0 if none does. That a request for `auto` gets the result of that search, by the request's own factor, is only tested.
 - A capacitor to fit brings its leg to twice the load, or is 0 if the pin and the stray are already over that. A pair is off load exactly when one of its legs is over. That a report shows these for the right pin and stray is only tested.
+- A report never calls a pair with a series resistor on load. A comparison's row goes by the same proved rule, but its words are only tested.
 - Entering a datasheet stores those values under that part number, and changes no other part of its kind.
 - Deleting a datasheet removes that part, and no other of its kind. If there's no such part, it's refused.
 - Each change to a datasheet's values raises its revision by one. A part never gets a revision number that it has had before, even if it was deleted in between.

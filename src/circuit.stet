@@ -22,7 +22,18 @@ pub fn load_ff(crystal: Crystal, amplifier: Amplifier, board: Board) -> Int {
   (c1 * c2).ceil_div(c1 + c2)
 }
 
-pub fn is_on_load(crystal: Crystal, amplifier: Amplifier, board: Board) -> Bool {
+// Returns none if the capacitances are right but there's a series resistor. That moves the real
+// load either way, by an amount that the datasheets can't settle.
+pub fn is_on_load(crystal: Crystal, amplifier: Amplifier, board: Board) -> Bool? {
+  claim (result == false) == not legs_make_load(crystal, amplifier, board)
+  claim (result == true)
+    == (legs_make_load(crystal, amplifier, board) and board.series_resistor_ohm == 0)
+
+  if not legs_make_load(crystal, amplifier, board) { return false }
+  if board.series_resistor_ohm == 0 { true } else { none }
+}
+
+fn legs_make_load(crystal: Crystal, amplifier: Amplifier, board: Board) -> Bool {
   // However slightly a pin and the stray overfill a leg, it shows.
   claim result
     == (max(amplifier.input_capacitance_ff, amplifier.output_capacitance_ff) + board.stray_ff

@@ -37,12 +37,13 @@ test "the stray counts toward each leg, and one femtofarad too many is off load"
   (crystal, amplifier) = (samples.crystal(), samples.amplifier())
   full = Board { stray_ff: 11_000 }
   expect capacitor_to_fit_ff(crystal, full, 4_000) == 1_000
-  expect load_ff(crystal, amplifier, full) == 8_000 and is_on_load(crystal, amplifier, full)
+  expect load_ff(crystal, amplifier, full) == 8_000 and is_on_load(crystal, amplifier, full) == true
 
   // Legs of 16,001 and 16,000 fF make 8,000.25 fF.
   over = Board { stray_ff: 11_001 }
   expect capacitor_to_fit_ff(crystal, over, 5_000) == 0
-  expect load_ff(crystal, amplifier, over) == 8_001 and not is_on_load(crystal, amplifier, over)
+  expect load_ff(crystal, amplifier, over) == 8_001
+    and is_on_load(crystal, amplifier, over) == false
 }
 
 data Complex { re: F64, im: F64 }

@@ -141,10 +141,10 @@ fn row(answer: Answer, criteria: Criteria) -> Html {
 
 fn load(sweep: Sweep) -> Html {
   femtofarads = circuit.load_ff(sweep.crystal, sweep.amplifier, sweep.board).with_commas()
-  if circuit.is_on_load(sweep.crystal, sweep.amplifier, sweep.board) {
-    "<td>{femtofarads} fF</td>"
-  } else {
-    "<td class='warn'>{femtofarads} fF, off load</td>"
+  match circuit.is_on_load(sweep.crystal, sweep.amplifier, sweep.board) {
+    some(true) => "<td>{femtofarads} fF</td>"
+    some(false) => "<td class='warn'>{femtofarads} fF, off load</td>"
+    none => "<td class='warn'>{femtofarads} fF, but the resistor shifts it</td>"
   }
 }
 

@@ -17,7 +17,7 @@ pub fn add_routes(edit router: http.Router<()>) {
   router.read("GET /pairs/:crystal/:amplifier/sweep.csv", download)
 }
 
-data Report is Json {
+data Report {
   crystal: Text,
   crystal_revision: Int,
   amplifier: Text,
@@ -28,8 +28,10 @@ data Report is Json {
   series_resistor_ohm: Int,
   stray_ff: Int,
   load_ff: Int,
-  on_load: Bool,
+  on_load: Bool?,
 }
+
+Report is Json { writes_null = true }
 
 fn show(
   _: Anyone,
