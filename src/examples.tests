@@ -40,6 +40,18 @@ pub fn with_parts(scenario: fn()) {
   })
 }
 
+// Leaves X16 at revision 2, and X25, U1 and U3 at revision 1.
+pub fn with_parts_after_changes(scenario: fn()) {
+  with_parts(() => {
+    expect put_crystal("X16", Crystal { ..samples.crystal(), max_drive_uw: 150 }).status() == 200
+    for path in ["/crystals/W32", "/amplifiers/RTC"] {
+      expect anonymous().delete(path).status() == 204
+    }
+
+    scenario()
+  })
+}
+
 // `fields` is written as in "margin=28.19 passes=true".
 pub fn expect_report(path: Str, fields: Str) {
   report = anonymous().get("/pairs/{path}")
