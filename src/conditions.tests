@@ -1,9 +1,11 @@
 // Requests with If-Match or If-None-Match, through the running server.
+import arrays
 import json
 import tasks
-import server/scenarios { TestClient, anonymous, kill, start }
+import server/scenarios { Reply, TestClient, anonymous, kill, start }
 import ./datasheets { Amplifier, Crystal }
 import ./examples { with_parts_after_changes }
+import ./main
 import ./samples
 
 with scenarios
@@ -65,4 +67,180 @@ test "of 32 engineers who revise the same revision at once, one does, and that o
     expect stored.int_at("revision") == 2
     expect statuses[stored.int_at("values.swing_mv") - 3_301] == 200
   })
+}
+
+// The rest compares the server with a plain model of one part, written from RFC 9110, section 13.
+
+type Kind = crystals | amplifiers
+type Values = these | those
+type Action = put(Values) | delete | get
+
+type TagNumber = Int where 1 <= it <= 4
+data Tag { revision: TagNumber, is_weak: Bool = false }
+type Tags = List<Tag> where 1 <= it.size <= 3
+type Condition = unsent | star | tags(Tags)
+
+data Call { action: Action, if_match: Condition = :unsent, if_none_match: Condition = :unsent }
+
+fn with_condition(client: TestClient, header: Str, condition: Condition) -> TestClient {
+  match condition {
+    :unsent => client
+    :star => client.with_header(header, "*")
+    :tags(tags) => client.with_header(
+      header,
+      tags.map(tag => "{if tag.is_weak { "W/" } else { "" }}\"{tag.revision}\"").join(", "),
+    )
+  }
+}
+
+fn body(kind: Kind, values: Values) -> Text {
+  match kind {
+    :crystals => json.encode(samples.crystal_with_resistance(40 + Int(values)))
+    :amplifiers => json.encode(samples.amplifier_with_swing(600 + Int(values)))
+  }
+}
+
+fn Call.send(self, kind: Kind, part: Str) -> Int {
+  client = with_condition(
+    with_condition(anonymous(), "if-match", @if_match),
+    "if-none-match",
+    @if_none_match,
+  )
+
+  path = "/{kind.name}/{part}"
+  match @action {
+    :put(values) => client.put(path, body(kind, values)).status()
+    :delete => client.delete(path).status()
+    :get => client.get(path).status()
+  }
+}
+
+// A part that isn't there has no values, and keeps its last revision.
+data Model { revision: Int = 0, values: Values? = none }
+
+fn Model.matches(self, condition: Condition, accepts_weak: Bool) -> Bool {
+  @values is not none and match condition {
+    :unsent => false
+    :star => true
+    :tags(tags) => tags.any(tag => tag.revision == @revision and (accepts_weak or not tag.is_weak))
+  }
+}
+
+fn Model.answer(edit self, call: Call) -> Int {
+  is_there = @values is not none
+  if not is_there and call.action is not :put(_) { return 404 }
+  if call.if_match is not :unsent and not @matches(call.if_match, accepts_weak: false) {
+    return 412
+  }
+
+  if @matches(call.if_none_match, accepts_weak: true) {
+    return if call.action is :get { 304 } else { 412 }
+  }
+
+  match call.action {
+    :put(values) => {
+      if @values != values { @revision += 1 }
+      @values = values
+      if is_there { 200 } else { 201 }
+    }
+    :delete => {
+      @values = none
+      204
+    }
+    :get => 200
+  }
+}
+
+fn Model.is_shown_by(self, kind: Kind, sheet: Reply) -> Bool {
+  values = @values else return sheet.status() == 404
+  sheet.status() == 200
+    and sheet.json_at("values") == body(kind, values)
+    and sheet.int_at("revision") == @revision
+    and sheet.header("etag") == "\"{@revision}\""
+}
+
+// A part may never have been entered, or have been entered, revised, deleted, and entered again.
+const history: List<Action> = [:put(:those), :put(:these), :delete, :put(:these)]
+type Age = Int where 0 <= it <= 4
+
+fn part_of_age(kind: Kind, part: Str, age: Age) -> Model {
+  var model = Model {}
+  for action in history[..age] {
+    expect Call { action }.send(kind, part) == model.answer(Call { action })
+  }
+
+  model
+}
+
+test "each form of both headers means what HTTP says, whatever has become of the part" {
+  set_time_limit(120s)
+  conditions: List<Condition> = [
+    :unsent,
+    :star,
+    :tags([Tag { revision: 2 }]),
+    :tags([Tag { revision: 2, is_weak: true }]),
+    :tags([Tag { revision: 1 }, Tag { revision: 3 }]),
+  ]
+
+  kind = each(Kind.all)
+  age = each(0..=4)
+  action: Action = each(:put(:these), :put(:those), :delete, :get)
+  scenarios.run(main.main, () => {
+    for i, if_match in conditions {
+      for j, if_none_match in conditions {
+        part = "P{i}-{j}"
+        var model = part_of_age(kind, part, age)
+        call = Call { action, if_match, if_none_match }
+        expect (call, call.send(kind, part)) == (call, model.answer(call))
+        expect model.is_shown_by(kind, anonymous().get("/{kind.name}/{part}"))
+      }
+    }
+  })
+}
+
+fn expect_one_at_a_time(kind: Kind, age: Age, calls: [Call; 3]) {
+  scenarios.run(main.main, () => {
+    before = part_of_age(kind, "P", age)
+    statuses = simulate(only: [], () => tasks.map(calls, call => call.send(kind, "P")))
+    sheet = anonymous().get("/{kind.name}/P")
+    expect [[0, 1, 2], [0, 2, 1], [1, 0, 2], [1, 2, 0], [2, 0, 1], [2, 1, 0]].any(order => {
+      var model = copy before
+      for i in order {
+        if model.answer(calls[i]) != statuses[i] { return false }
+      }
+
+      model.is_shown_by(kind, sheet)
+    })
+  })
+}
+
+test "any requests that race end as they would one at a time" (
+  kind: Kind,
+  age: Age,
+  calls: [Call; 3],
+) {
+  set_time_limit(120s)
+  expect_one_at_a_time(kind, age, calls)
+}
+
+// Few drawn writes have conditions that all hold until one of them commits.
+test "so do writes that each make the others' conditions false" {
+  set_time_limit(120s)
+  seen = Condition.tags([Tag { revision: 2 }])
+  (age, calls) = each(
+    (
+      3,
+      arrays.map([Values.these, :those, :those], values => {
+        Call { action: :put(values), if_none_match: :star }
+      }),
+    ),
+    (
+      2,
+      arrays.map([Action.put(:those), :delete, :put(:these)], action => {
+        Call { action, if_match: seen }
+      }),
+    ),
+  )
+
+  expect_one_at_a_time(each(Kind.all), age, calls)
 }
