@@ -16,14 +16,18 @@ None.
 10. A deletion that I was told is done isn't undone by a restart or a crash.
 11. Deleting a part changes no other part's datasheet, and no answer that doesn't involve it.
 12. A pair with a series resistor is never called on load.
+13. A write whose condition is false when it would commit changes nothing, however many callers race.
 
 ## Other rules
 - A pair has one sweep for each resistor and stray, whatever factor is asked for, and whether `auto` or a number gave the resistor. It has one search for each stray and factor.
 - Sweeps and searches are kept in memory. One is made again after a restart, or if the cache filled up and it was the least recently used. One that's outdated, or whose part was deleted, takes up room until then. Requests that race for the first one may each make it.
 - A request whose datasheets are revised while it sweeps starts over. If that happens five times running, it gets 503 with `being_revised`, and never the older answer. If one is deleted meanwhile, it gets 404.
 - A part number has 1 to 64 letters, digits, `-`, `_` or `.`, and begins with a letter or a digit. Case matters. Any other gets 404 in a path.
-- Entering the values that a datasheet already has isn't a revision. If two engineers revise one at once, each gets a revision, and the later one stands, even with `If-Match` or `If-None-Match: *`.
-- Only a datasheet's current revision is kept. Deleting it can't be undone, and takes whichever revision is current, even with `If-Match`.
+- Entering the values that a datasheet already has isn't a revision. If two engineers revise one at once with no condition, each gets a revision, and the later one stands.
+- Only a datasheet's current revision is kept. Deleting it can't be undone.
+- A write whose `If-Match` or `If-None-Match` has no tag that can be read, such as an empty one or a `2` with no quotes, gets 412. So does one whose list of tags is over 2 KB. A bad body gets 400, whatever the condition.
+- Reading a datasheet follows those two headers too, so it can get 304 or 412. No other read does.
+- Datasheets have no dates, so `If-Unmodified-Since` is ignored. But together with `If-None-Match`, it gets 412 for a part that isn't there.
 - A deleted part that's entered again gets 201, and the revision after its last one, even if its values are the same as before. Starting again at 1 would break rule 5.
 - Someone who is partway through a list gets each of the remaining parts once, whatever is deleted meanwhile.
 - There's room for 10,000 crystals and 10,000 amplifiers. One more gets 507. Deleted parts don't count.

@@ -34,7 +34,7 @@ The report has the worst figures in the band, the capacitors to fit from each en
 |-|-|
 | `PUT /crystals/:part`, `PUT /amplifiers/:part` | Enters a whole datasheet, or its next revision |
 | `DELETE /crystals/:part`, `DELETE /amplifiers/:part` | Deletes a datasheet, and answers 204, or 404 if there's no such part. The part number may be used again, and its revisions then go on from the last |
-| `GET /crystals/:part`, `GET /amplifiers/:part` | Shows the current revision |
+| `GET /crystals/:part`, `GET /amplifiers/:part` | Shows the current revision, whose number in quotes is the `ETag` |
 | `GET /crystals`, `GET /amplifiers` | Lists them, up to `?limit=200` at a time. Pass a page's `next` as `?from=` |
 | `GET /pairs/:crystal/:amplifier` | Reports on a pair |
 | `GET /pairs/:crystal/:amplifier/sweep.csv` | Downloads each point's frequency, negative resistance, margin and drive level. Its name has the revisions, and the resistor and the stray unless both are 0, as in `X16-r1_U3-r1_5600ohm_0ff.csv` |
@@ -42,6 +42,17 @@ The report has the worst figures in the band, the capacitors to fit from each en
 | `GET /compare?crystal=…&amplifier=…` | A page that compares each crystal named with each amplifier, and refreshes when one is revised, while it's in view. If one is deleted, it takes down its figures and says which. Each row has its resistor and its load, and links to its sheet |
 | `GET /compare/events?…` | The server-sent events that refresh that page |
 | `GET /healthz` | Says whether the service is ready |
+
+If two engineers revise one datasheet, the later revision wins. To guard against that, send a condition. If it's false, the request gets 412 with `precondition_failed`, and changes nothing, even if its values are the ones stored.
+
+    # Enter X25 only if there's no such part. A deleted part counts as none.
+    curl -X PUT 127.0.0.1:8080/crystals/X25 -H 'If-None-Match: *' --json @x25.json
+
+    # Revise or delete X16 only if it's there, at the revision that you read.
+    curl -X PUT 127.0.0.1:8080/crystals/X16 -H 'If-Match: "1"' --json @x16.json
+    curl -X DELETE 127.0.0.1:8080/crystals/X16 -H 'If-Match: "2"'
+
+Deleting a part that isn't there gets 404, whatever the condition. Other forms of those two headers, such as `If-Match: *` or a list of tags, mean what HTTP says.
 
 A report, a sheet or a comparison that names a deleted or unknown part gets 404, with `unknown_crystal` or `unknown_amplifier`:
 
@@ -102,6 +113,7 @@ Negative resistance and margin are rounded down, and drive level and load are ro
 - A report never calls a pair with a series resistor on load. A comparison's row goes by the same proved rule, but its words are only tested.
 - Entering a datasheet stores those values under that part number, and changes no other part of its kind.
 - Deleting a datasheet removes that part, and no other of its kind. If there's no such part, it's refused.
+- Entering or deleting a datasheet goes ahead only if the request's conditions were checked, in that same change, against the revision that it replaces. If they're refused, nothing changes. What each header allows is only tested.
 - Each change to a datasheet's values raises its revision by one. A part never gets a revision number that it has had before, even if it was deleted in between.
 
 The proofs leave out the two ends of a request. It's only tested that the sheet, the comparison, `PUT` and `DELETE` act on the parts, kinds and values that you sent, and that each response's JSON, CSV or HTML shows what was worked out. The proofs also take it that Stet's store, cache and server work as their authors say, and they don't cover a request that panics.
@@ -118,6 +130,7 @@ The proofs leave out the two ends of a request. It's only tested that the sheet,
 - Reading the query, and refusing a bad, repeated or unknown field.
 - What reports, sheets and comparisons show, including a sheet's name and a row's link. All three are compared with one plain model, on randomly drawn datasheets, boards, revisions and deletions, and each is raced against revisions and deletions of both kinds.
 - That sweeps and searches are reused, and that an acknowledged revision or deletion of either kind survives a crash, a power loss or a full disk.
+- What `If-Match` and `If-None-Match` allow, and a datasheet's `ETag`. They're compared with a plain model of HTTP's rules, one request at a time and in races.
 - That a deleted part leaves its list and the first page and frees its room, that someone partway through a list gets each remaining part once, and that a 404 names the unknown part.
 - That an open comparison is told of each revision and deletion, and the limit on how many can be open.
 - The script that refreshes a comparison, src/compare.js, with deleted parts, slow replies, failures, many open tabs and connections that die silently. It runs in Node.js with stand-ins for the browser, against the built server and a simulated one. Those tests are skipped unless there's a `nodejs` command, or `NODEJS` names another.

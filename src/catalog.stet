@@ -4,6 +4,7 @@ import json { Json }
 import server/http { Anyone, NoLimit, Request, Response }
 import server/rules
 import server/verbs { Verbs }
+import ./conditions
 import ./datasheets { Amplifier, Crystal, PartNumber }
 import ./state { Catalog, Deletions, database }
 
@@ -37,18 +38,18 @@ fn put_crystal(
   database.write(
     request,
     rules.no_caller(),
-    (state, _) => enter(edit state.crystals, state.deleted_crystals, part, values),
+    (state, _) => enter(request, edit state.crystals, state.deleted_crystals, part, values),
   )
 }
 
 fn delete_crystal(_: Anyone<NoLimit>, request: Request, part: PartNumber) -> Response {
   database.write(request, rules.no_caller(), (state, _) => {
-    delete(edit state.crystals, edit state.deleted_crystals, part)
+    delete(request, edit state.crystals, edit state.deleted_crystals, part)
   })
 }
 
-fn show_crystal(_: Anyone, part: PartNumber) -> Entry<Crystal> {
-  show(database.state().crystals, part)
+fn show_crystal(_: Anyone, request: Request, part: PartNumber) -> Response {
+  show(request, database.state().crystals, part)
 }
 
 fn list_crystals(_: Anyone, request: Request, paging: Paging) -> Listing<Crystal> {
@@ -64,18 +65,18 @@ fn put_amplifier(
   database.write(
     request,
     rules.no_caller(),
-    (state, _) => enter(edit state.amplifiers, state.deleted_amplifiers, part, values),
+    (state, _) => enter(request, edit state.amplifiers, state.deleted_amplifiers, part, values),
   )
 }
 
 fn delete_amplifier(_: Anyone<NoLimit>, request: Request, part: PartNumber) -> Response {
   database.write(request, rules.no_caller(), (state, _) => {
-    delete(edit state.amplifiers, edit state.deleted_amplifiers, part)
+    delete(request, edit state.amplifiers, edit state.deleted_amplifiers, part)
   })
 }
 
-fn show_amplifier(_: Anyone, part: PartNumber) -> Entry<Amplifier> {
-  show(database.state().amplifiers, part)
+fn show_amplifier(_: Anyone, request: Request, part: PartNumber) -> Response {
+  show(request, database.state().amplifiers, part)
 }
 
 fn list_amplifiers(_: Anyone, request: Request, paging: Paging) -> Listing<Amplifier> {
@@ -83,18 +84,29 @@ fn list_amplifiers(_: Anyone, request: Request, paging: Paging) -> Listing<Ampli
 }
 
 fn enter<T: Json + Copy + Equal + Owned>(
+  request: Request,
   edit catalog: Catalog<T>,
   deleted: Deletions,
   part: Str,
   values: T,
 ) -> Response {
-  // The part's datasheet has the values that were entered, and no other part's is touched.
-  claim catalog.get(part) is some(stored) and stored.values == values
+  // It goes ahead just if the request's conditions hold for the datasheet that it replaces.
+  claim succeeds == (conditions.check(request, (old catalog).get(part)?.revision) returned _)
+  claim if fails {
+    conditions.check failed _ and catalog.get(part) == (old catalog).get(part)
+  }
+
+  // The part's datasheet then has the values that were entered. No other part's is touched.
+  claim if succeeds {
+    catalog.get(part) is some(stored) and stored.values == values
+  }
+
   claim every other: Text {
     other == part or catalog.get(other) == (old catalog).get(other)
   }
 
   current = catalog.get(part)
+  _ = conditions.check(request, current?.revision)
   sheet = datasheets.revised(current, deleted.get(part), values)
   if current != sheet { catalog.put(part, sheet) }
   status: u16 = if current is none { 201 } else { 200 }
@@ -102,13 +114,21 @@ fn enter<T: Json + Copy + Equal + Owned>(
 }
 
 fn delete<T: Copy + Equal + Owned>(
+  request: Request,
   edit catalog: Catalog<T>,
   edit deleted: Deletions,
   part: Str,
 ) -> Response {
-  // It's refused just if there's no such part. Either way there's none afterward.
-  claim succeeds == (old catalog).has(part)
-  claim not catalog.has(part)
+  // It goes ahead just if the part is there, and the request's conditions hold for its datasheet.
+  claim succeeds
+    == ((old catalog).get(part) is some(was)
+      and conditions.check(request, some(was.revision)) returned _)
+  claim if fails { not (old catalog).has(part) or conditions.check failed _ }
+  claim if succeeds {
+    not catalog.has(part)
+  } else {
+    catalog.get(part) == (old catalog).get(part) and deleted.get(part) == (old deleted).get(part)
+  }
 
   // No other part is touched.
   claim every other: Text {
@@ -118,14 +138,24 @@ fn delete<T: Copy + Equal + Owned>(
   }
 
   sheet = error.found(catalog.get(part))
+  _ = conditions.check(request, sheet.revision)
   catalog.remove(part)
   deleted.put(part, sheet.revision)
   http.empty(204)
 }
 
-fn show<T: Copy + Owned>(catalog: Catalog<T>, part: Str) -> Entry<T> {
+fn show<T: Json + Copy + Owned>(request: Request, catalog: Catalog<T>, part: Str) -> Response {
   sheet = error.found(catalog.get(part))
-  Entry { part, revision: sheet.revision, values: sheet.values }
+  response = if conditions.check(request, sheet.revision) is :not_modified {
+    http.empty(304)
+  } else {
+    http.json_of(200, Entry { part, revision: sheet.revision, values: sheet.values })
+  }
+
+  // The server only adds its own cache-control to the 200, and a 304 has to have the same.
+  response
+    .header("etag", conditions.version(sheet.revision).etag())
+    .header("cache-control", "private")
 }
 
 fn list<T: Copy + Owned>(catalog: Catalog<T>, paging: Paging) -> Listing<T> {

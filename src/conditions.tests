@@ -69,6 +69,22 @@ test "of 32 engineers who revise the same revision at once, one does, and that o
   })
 }
 
+test "a write with an unreadable condition is refused, and a date is no condition" {
+  with_parts_after_changes(() => {
+    values = x16_with_maximum(160)
+
+    // The test client leaves out an empty header, so a space stands in for that.
+    client = anonymous().with_header(each("if-match", "if-none-match"), each("2", " ", `"2`))
+    for refusal in [client.put("/crystals/X16", values), client.delete("/crystals/X16")] {
+      expect refusal.status() == 412 and refusal.text_at("error") == "precondition_failed"
+    }
+
+    dated = anonymous().with_header("if-unmodified-since", "Sat, 01 Jan 2000 00:00:00 GMT")
+    expect dated.put("/crystals/X16", values).int_at("revision") == 3
+    expect dated.put("/crystals/X17", values).status() == 201
+  })
+}
+
 // The rest compares the server with a plain model of one part, written from RFC 9110, section 13.
 
 type Kind = crystals | amplifiers
