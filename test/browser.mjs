@@ -44,9 +44,12 @@ class Service {
   isReachable = true;
   callsMade = 0;
   calls = [];  // in order, so the first six are the ones that have connections
+  linkFreeAt = 0;
 
-  constructor(clock) {
+  // Pages cross the link one after another, and each takes `pageTime`. Events don't wait for them.
+  constructor(clock, pageTime) {
     this.clock = clock;
+    this.pageTime = pageTime;
   }
 
   // `caller` has onText, onEnd and onError.
@@ -70,10 +73,19 @@ class Service {
     if (call.isStream && !this.isDeleted) {
       call.isWatching = true;
       this.sendAndKeepAlive(call, `: open\nheartbeat: ${HEARTBEAT}\n\n${CHANGED}`);
-    } else if (this.isDeleted ? this.send(call, UNKNOWN, 404) : this.send(call, `${this.revision}`)) {
-      this.close(call);
-      call.onEnd();
+    } else if (this.isDeleted) {
+      this.finish(call, UNKNOWN, 404);
+    } else {
+      const page = `${this.revision}`;
+      this.linkFreeAt = Math.max(this.linkFreeAt, this.clock.now) + this.pageTime;
+      this.clock.after(this.linkFreeAt - this.clock.now, () => this.finish(call, page));
     }
+  }
+
+  finish(call, text, status) {
+    if (!this.send(call, text, status)) return;
+    this.close(call);
+    call.onEnd();
   }
 
   sendAndKeepAlive(call, text) {
@@ -205,8 +217,11 @@ class Tab {
 
 export class Browser {
   clock = new Clock();
-  service = new Service(this.clock);
   tabs = [];
+
+  constructor({ pageTime = 0 } = {}) {
+    this.service = new Service(this.clock, pageTime);
+  }
 
   get inView() {
     return this.tabs.filter((tab) => !tab.document.hidden);

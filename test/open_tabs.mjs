@@ -141,6 +141,20 @@ const tests = {
     await expectCaughtUp(browser);
   },
 
+  async "200 revisions in 3 seconds don't stall a page of 200 rows on a link of 2 Mbit/s"() {
+    const browser = new Browser({ pageTime: (50_000 * 8) / 2_000 });
+    const tab = browser.open();
+    await browser.wait(1);
+    for (let count = 0; count < 200; count++) {
+      await browser.wait(0.015);
+      browser.service.revise();
+    }
+
+    assert.ok(await browser.canFollowLink(), "a link loads");
+    await browser.wait(1);
+    assert.equal(tab.shown, "rev 201: Up to date.");
+  },
+
   async "a page whose stream is quiet but alive is left alone"() {
     const browser = new Browser();
     browser.open();
