@@ -96,6 +96,7 @@ class Service {
   send(call, text, status = 200) {
     if (call.isDead || !this.calls.includes(call)) return false;
     call.onText(text, status);
+    call.referee?.onText(call, text);
     return true;
   }
 
@@ -149,11 +150,12 @@ class Service {
     if (call) call.isDead = true;
   }
 
-  fetch(url, { signal } = {}) {
+  fetch(url, { signal } = {}, referee) {
     return new Promise((resolve, reject) => {
       let body, response;
       const stream = new ReadableStream({ start: (controller) => (body = controller) });
       const call = this.call(url, {
+        referee,
         onText(text, status) {
           resolve((response ??= new Response(stream, { status })));
           body.enqueue(new TextEncoder().encode(text));
@@ -162,20 +164,56 @@ class Service {
         onError: (error) => (reject(error), body.error(error)),
       });
       signal?.addEventListener("abort", () => (this.close(call), call.onError(signal.reason)));
+      referee?.onCall();
     });
+  }
+}
+
+// Watches one tab's calls, and notes each rule that it breaks. It doesn't throw, since the script
+// would catch that.
+class Referee {
+  oldestAllowed = 1;
+  repliesSinceChange = 0;
+
+  constructor(service, brokenRules) {
+    this.service = service;
+    this.brokenRules = brokenRules;
+  }
+
+  check(holds, rule) {
+    if (!holds) this.brokenRules.add(rule);
+  }
+
+  onCall() {
+    const underWay = this.service.calls.filter((call) => call.referee === this && !call.isStream);
+    this.check(underWay.length <= 1, "a page has at most one fetch of itself under way");
+  }
+
+  onText(call, text) {
+    if (text.includes(CHANGED)) {
+      this.oldestAllowed = this.service.current ?? this.service.revision + 1;
+      this.repliesSinceChange = 0;
+    } else if (!call.isStream) {
+      this.check(++this.repliesSinceChange <= 2, "a page needs at most two fetches after the last change");
+    }
+  }
+
+  onFigures(revision) {
+    this.check(revision >= this.oldestAllowed, "a page puts up no figures from before a change that it has heard of");
   }
 }
 
 class Tab {
   notice = { textContent: "" };
 
-  constructor({ clock, service }, hidden) {
+  constructor({ clock, service, brokenRules }, hidden) {
+    const referee = new Referee(service, brokenRules);
     this.revision = service.revision;
     this.document = Object.assign(new EventTarget(), {
       hidden,
       getElementById: () => this.notice,
       querySelector: () => ({
-        replaceWith: (table) => (this.revision = Number(table)),
+        replaceWith: (table) => referee.onFigures((this.revision = Number(table))),
         replaceChildren: () => (this.revision = null),
       }),
     });
@@ -183,7 +221,7 @@ class Tab {
     script.runInNewContext({
       document: this.document,
       location: new URL(address),
-      fetch: (url, options) => service.fetch(url, options),
+      fetch: (url, options) => service.fetch(url, options, referee),
       setTimeout: (action, delay) => clock.after(delay, action),
       clearTimeout: (timer) => clock.timers.delete(timer),
       AbortController,
@@ -218,6 +256,7 @@ class Tab {
 export class Browser {
   clock = new Clock();
   tabs = [];
+  brokenRules = new Set();
 
   constructor({ pageTime = 0 } = {}) {
     this.service = new Service(this.clock, pageTime);
@@ -239,8 +278,10 @@ export class Browser {
     for (const tab of this.tabs) tab.setHidden(!tabs.includes(tab));
   }
 
-  wait(seconds) {
-    return this.clock.wait(seconds * 1_000);
+  // Fails if any tab has broken one of the referee's rules.
+  async wait(seconds) {
+    await this.clock.wait(seconds * 1_000);
+    if (this.brokenRules.size) throw new Error(`broken: ${[...this.brokenRules].join("; ")}`);
   }
 
   // Returns whether a link to the service, such as a sheet's, loads within a second.

@@ -31,26 +31,42 @@ const networkSteps = {
   "lose the newest connection": (browser) => browser.service.loseNewestConnection(),
 };
 
+async function reviseOften(browser, count, pause) {
+  for (; count > 0; count--) {
+    await browser.wait(pause);
+    browser.service.revise();
+  }
+}
+
+const burstSteps = {
+  "revise in a burst": (browser, pick) => reviseOften(browser, pick([2, 10, 40]), pick([0, 0.015, 0.1])),
+};
+
+// A page of 200 rows is about 50 KB, which takes this many milliseconds at 2 Mbit/s.
+const slowLink = { pageTime: 200 };
+
 // Takes drawn steps, some so close together that their calls overlap, and checks after every few.
 // Half of the sessions also delete the crystal.
-async function checkDrawnSessions(usualSteps, check) {
+async function checkDrawnSessions(usualSteps, check, link) {
   for (let seed = 1; seed <= 200; seed++) {
     const steps = seed <= 100 ? usualSteps : { ...usualSteps, ...deletionSteps };
     const pick = picker(seed);
-    const browser = new Browser();
+    const browser = new Browser(link);
     const taken = [];
     browser.open();
-    for (let round = 0; round < 10; round++) {
-      for (let count = pick([1, 3, 8]); count > 0; count--) {
-        const [name, pause] = [pick(Object.keys(steps)), pick([0, 0.02, 0.07, 1, 2, 20])];
-        taken.push(`${name}, wait ${pause} s`);
-        steps[name](browser, pick);
-        await browser.wait(pause);
-      }
+    try {
+      for (let round = 0; round < 10; round++) {
+        for (let count = pick([1, 3, 8]); count > 0; count--) {
+          const [name, pause] = [pick(Object.keys(steps)), pick([0, 0.02, 0.07, 1, 2, 20])];
+          taken.push(`${name}, wait ${pause} s`);
+          await steps[name](browser, pick);
+          await browser.wait(pause);
+        }
 
-      await check(browser).catch((cause) => {
-        throw new Error(`seed ${seed}, after:\n  ${taken.join("\n  ")}\n${cause.message}`);
-      });
+        await check(browser);
+      }
+    } catch (cause) {
+      throw new Error(`seed ${seed}, after:\n  ${taken.join("\n  ")}\n${cause.message}`);
     }
   }
 }
@@ -142,17 +158,23 @@ const tests = {
   },
 
   async "200 revisions in 3 seconds don't stall a page of 200 rows on a link of 2 Mbit/s"() {
-    const browser = new Browser({ pageTime: (50_000 * 8) / 2_000 });
+    const browser = new Browser(slowLink);
     const tab = browser.open();
     await browser.wait(1);
-    for (let count = 0; count < 200; count++) {
-      await browser.wait(0.015);
-      browser.service.revise();
-    }
-
+    await reviseOften(browser, 200, 0.015);
     assert.ok(await browser.canFollowLink(), "a link loads");
     await browser.wait(1);
     assert.equal(tab.shown, "rev 201: Up to date.");
+  },
+
+  // Five pages in view may each wait 2 s to reconnect, and then share the link and one connection.
+  async "whatever bursts of changes come, pages on a slow link catch up, and links still load"() {
+    const check = async (browser) => {
+      await browser.wait(5);
+      await expectCaughtUp(browser);
+    };
+
+    await checkDrawnSessions({ ...everydaySteps, ...burstSteps }, check, slowLink);
   },
 
   async "a page whose stream is quiet but alive is left alone"() {
