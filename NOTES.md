@@ -17,6 +17,7 @@ None.
 11. Deleting a part changes no other part's datasheet, and no answer that doesn't involve it.
 12. A pair with a series resistor is never called on load.
 13. A write whose condition is false when it would commit changes nothing, however many callers race.
+14. An open comparison never puts up figures from before a change that it has heard of.
 
 ## Other rules
 - A pair has one sweep for each resistor and stray, whatever factor is asked for, and whether `auto` or a number gave the resistor. It has one search for each stray and factor.
@@ -39,6 +40,7 @@ None.
 - A comparison has 1 to 200 pairs.
 - One client address can have 100 comparisons refreshing at once, whichever parts they show. The next one's page loads, but its event stream gets 429. Everyone behind a proxy counts as one address, unless `STET_BEHIND_PROXY` is set.
 - An open comparison keeps its old figures until the new ones arrive, and says "Updating…" meanwhile. If a refresh fails, or its event stream is lost or refused, it says that its results may be out of date, and tries again after 2 seconds, for as long as it takes. A refresh that takes 45 seconds has failed, and a stream that's silent for that long is lost.
+- An open comparison has at most one fetch of itself under way, and is current within two fetches of the last change. So while changes come faster than it can fetch itself, it keeps its old figures. A change doesn't cut short a fetch that hangs, which still has its 45 seconds.
 - If one of its parts is deleted, an open comparison takes down all of its figures, and says which part is gone, or one of them if several are. It shows figures again once all of its parts have been entered again. One that was hidden or not connected does the same when it catches up.
 - A comparison in a hidden tab doesn't refresh, and says that its results may be out of date. It catches up when it's shown again.
 - Reports, sheets and pages are sent as `no-store`, so that no browser or proxy keeps one past a revision.

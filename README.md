@@ -133,7 +133,7 @@ The proofs leave out the two ends of a request. It's only tested that the sheet,
 - What `If-Match` and `If-None-Match` allow, and a datasheet's `ETag`. They're compared with a plain model of HTTP's rules, one request at a time and in races.
 - That a deleted part leaves its list and the first page and frees its room, that someone partway through a list gets each remaining part once, and that a 404 names the unknown part.
 - That an open comparison is told of each revision and deletion, and the limit on how many can be open.
-- The script that refreshes a comparison, src/compare.js, with deleted parts, slow replies, failures, many open tabs and connections that die silently. It runs in Node.js with stand-ins for the browser, against the built server and a simulated one. Those tests are skipped unless there's a `nodejs` command, or `NODEJS` names another.
+- The script that refreshes a comparison, src/compare.js, with deleted parts, slow replies, failures, many open tabs and connections that die silently. Whatever bursts of changes come on a slow link, it has one fetch of itself under way at most, and puts up no figures from before a change that it has heard of. It runs in Node.js with stand-ins for the browser, against the built server and a simulated one. Those tests are skipped unless there's a `nodejs` command, or `NODEJS` names another.
 
 **Not tested**
 - The pages and their script haven't been run in a real browser.

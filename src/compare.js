@@ -6,9 +6,6 @@ const notice = document.getElementById("notice");
 // request 30 s, so one that's silent for this long is taken to be dead.
 const patience = 45_000;
 
-// Only the latest refresh may change the page, so a slow reply can't bring back an older revision.
-let latest = 0;
-
 // While the figures are down, this says which part is gone.
 let gone = "";
 
@@ -26,28 +23,44 @@ function takeDown({ error, part }) {
   say("");
 }
 
+function show(response, text) {
+  if (response.status === 404) return takeDown(JSON.parse(text));
+  if (!response.ok) throw new Error(`status ${response.status}`);
+  const table = new DOMParser().parseFromString(text, "text/html").querySelector("table");
+  if (!table) throw new Error("not a comparison");  // such as a proxy's sign-in page
+  document.querySelector("table").replaceWith(table);
+  gone = "";
+  say("Up to date.");
+}
+
+// The controller of the page's one fetch of itself, and the timer that repeats one that failed.
+let fetching, retry;
+
+// Whether a change was heard of during that fetch. Its reply may then be from before the change, so
+// it's dropped, and one more fetch serves for all such changes. To abort it would save nothing,
+// since a burst of changes would still start a fetch each.
+let isOvertaken = false;
+
 async function refresh() {
-  const turn = ++latest;
+  isOvertaken = Boolean(fetching);
+  if (isOvertaken) return;
+  clearTimeout(retry);
+  fetching = new AbortController();
+  const deadline = setTimeout(() => fetching.abort(), patience);
+  const listening = stream.signal;
   try {
-    const response = await fetch(location.href, { signal: AbortSignal.timeout(patience) });
-    if (response.status === 404) {
-      const refusal = await response.json();
-      if (turn === latest) takeDown(refusal);
-      return;
-    }
-    if (!response.ok) throw new Error(`status ${response.status}`);
-    const fresh = new DOMParser().parseFromString(await response.text(), "text/html");
-    if (turn !== latest) return;
-    const table = fresh.querySelector("table");
-    if (!table) throw new Error("not a comparison");  // such as a proxy's sign-in page
-    document.querySelector("table").replaceWith(table);
-    gone = "";
-    say("Up to date.");
+    const response = await fetch(location.href, { signal: fetching.signal });
+    const text = await response.text();
+    if (!isOvertaken && !listening.aborted) show(response, text);
   } catch {
-    if (turn !== latest) return;
-    say("Couldn't update, so these results may be out of date.");
-    setTimeout(() => turn === latest && refresh(), 2000);
+    if (!listening.aborted) {
+      say("Couldn't update, so these results may be out of date.");
+      retry = setTimeout(refresh, 2000);
+    }
   }
+  clearTimeout(deadline);
+  fetching = undefined;
+  if (isOvertaken) refresh();
 }
 
 // The open stream's controller, and the timer that gives up on it or opens the next.
@@ -100,7 +113,11 @@ function reconnect() {
 function hangUp() {
   stream?.abort();
   clearTimeout(timer);
-  latest++;
+
+  // The next stream begins with a refresh, which mustn't wait for one whose connection has died.
+  fetching?.abort();
+  clearTimeout(retry);
+  isOvertaken = false;
   say("Not connected, so these results may be out of date.");
 }
 

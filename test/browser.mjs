@@ -225,13 +225,6 @@ class Tab {
       setTimeout: (action, delay) => clock.after(delay, action),
       clearTimeout: (timer) => clock.timers.delete(timer),
       AbortController,
-      AbortSignal: {
-        timeout(delay) {
-          const controller = new AbortController();
-          clock.after(delay, () => controller.abort());
-          return controller.signal;
-        },
-      },
       TextDecoder,
       DOMParser: class {
         parseFromString(page) {

@@ -87,7 +87,6 @@ class Tab {
       location: new URL(url),
       fetch: (...call) => tab.fetch(...call),
       AbortController,
-      AbortSignal,
       TextDecoder,
       setTimeout(action, delay) {
         tab.timers.push({ action, delay });
@@ -138,7 +137,7 @@ class Tab {
     const page = await response.text();
     let deliver;
     const text = () => new Promise((done) => (deliver = done));
-    resolve({ ok: response.ok, status: response.status, text, json: () => text().then(JSON.parse) });
+    resolve({ ok: response.ok, status: response.status, text });
     await settle();
     return () => (deliver(page), settle());
   }
@@ -233,14 +232,23 @@ const tests = {
     }
   },
 
-  async "a slow reply doesn't bring back an older revision"(tab) {
+  async "200 revisions to a page of 200 rows share the fetch that follows the one under way"() {
+    const parts = Array.from({ length: 200 }, (_, i) => `C${i + 1}`);
+    for (const part of parts) await reviseCrystal(part);
+    const tab = await Tab.open(`${origin}/compare?amplifier=U1&crystal=${parts.join("&crystal=")}`);
     await tab.hearOfChange();
     const deliverOlder = await tab.answerLater();
-    const revised = await reviseCrystal();
-    await tab.hearOfChange();
-    await tab.answer();
+    for (const part of parts) {
+      await reviseCrystal(part);
+      await tab.hearOfChange();
+    }
+    assert.deepEqual(tab.requests, []);
+
     await deliverOlder();
-    tab.shows(revised, UP_TO_DATE);
+    await tab.answer();
+    assert.deepEqual(tab.document.html.match(/C\d+ rev \d+/g), parts.map((part) => `${part} rev 2`));
+    assert.match(tab.document.notice.textContent, UP_TO_DATE);
+    assert.deepEqual(tab.requests, []);
   },
 
   async "a reply that a revision overtook isn't shown, or called up to date"(tab, first) {
@@ -275,10 +283,10 @@ const tests = {
     await tab.hearOfChange();
     const slow = tab.takeRequest();
     await tab.hearOfChange();
-    await tab.answer();
-
     failures["no connection"](slow);
     await settle();
+    await tab.answer();
+
     tab.runTimers();
     tab.shows(first, UP_TO_DATE);
     assert.deepEqual(tab.requests, []);
@@ -349,21 +357,24 @@ const tests = {
     tab.shows(entered, UP_TO_DATE);
   },
 
-  async "a slow reply doesn't bring back a deleted part's figures, or take down its new ones"(tab) {
+  async "a slow reply doesn't bring back a deleted part's figures, or take down its new ones"(tab, first) {
+    await reviseCrystal();
     await tab.hearOfChange();
     const deliverFigures = await tab.answerLater();
     await remove("/crystals/X1");
     await tab.hearOfChange();
-    await tab.answer();
     await deliverFigures();
+    tab.shows(first, UPDATING);
+    await tab.answer();
     tab.showsNoFigures("Crystal X1 is gone.");
 
     await tab.hearOfChange();
     const deliverRefusal = await tab.answerLater();
     const entered = await reviseCrystal();
     await tab.hearOfChange();
-    await tab.answer();
     await deliverRefusal();
+    tab.showsNoFigures("Crystal X1 is gone. Updating…");
+    await tab.answer();
     tab.shows(entered, UP_TO_DATE);
   },
 };

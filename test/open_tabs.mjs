@@ -177,6 +177,18 @@ const tests = {
     await checkDrawnSessions({ ...everydaySteps, ...burstSteps }, check, slowLink);
   },
 
+  async "a refresh whose connection has died doesn't hold up a page that has connected again"() {
+    const browser = new Browser(slowLink);
+    const tab = browser.open();
+    await browser.wait(1);
+    browser.service.revise();
+    await browser.wait(0.1);
+    browser.service.loseNewestConnection();
+    browser.service.restart();
+    await browser.wait(3);
+    assert.equal(tab.shown, "rev 2: Up to date.");
+  },
+
   async "a page whose stream is quiet but alive is left alone"() {
     const browser = new Browser();
     browser.open();
