@@ -1,8 +1,8 @@
 // Deleting datasheets, through the running server.
 import tasks
-import server/scenarios { Reply, anonymous, checkpoint, kill, power_loss, set_disk_fault, start }
+import server/scenarios { anonymous, checkpoint, kill, power_loss, set_disk_fault, start }
 import ./datasheets { Crystal }
-import ./engineer { put_amplifier, put_crystal }
+import ./engineer { parts_in, put_amplifier, put_crystal }
 import ./examples { expect_report, with_parts }
 import ./samples
 
@@ -16,10 +16,6 @@ fn delete(path: Str) {
 // Enters a new part with another's values.
 fn enter_like(path: Str, other: Str) {
   expect anonymous().put(path, anonymous().get(other).json_at("values")).status() == 201
-}
-
-fn parts_in(listing: Reply) -> List<Text> {
-  List.filled_by(listing.int_at("items.size"), i => listing.text_at("items.{i}.part"))
 }
 
 // Checks both lists, and the first page.

@@ -11,6 +11,10 @@ pub fn put_amplifier(part: Str, values: Amplifier) -> Reply {
   anonymous().put("/amplifiers/{part}", json.encode(values))
 }
 
+pub fn parts_in(listing: Reply) -> List<Text> {
+  List.filled_by(listing.int_at("items.size"), i => listing.text_at("items.{i}.part"))
+}
+
 // Returns the text of each cell in each row of a comparison, apart from its headings.
 pub fn rows_of(page: Reply) -> List<List<Text>> {
   page.body.split_text("<tr>").list()[2..].map(row => {
