@@ -1,7 +1,9 @@
 // Going through a list of datasheets in pages, on the running server.
 import server/scenarios { Reply, anonymous, kill, start }
-import ./engineer { parts_in }
+import ./engineer { parts_in, put_amplifier, put_crystal }
 import ./examples { with_parts_after_changes }
+import ./main
+import ./samples
 
 with scenarios
 
@@ -23,5 +25,63 @@ test "a list refuses a from that isn't its own next, which outlasts its part and
     kill()
     start([])
     expect parts_in(anonymous().get("/crystals?from={next}")) == ["X25"]
+  })
+}
+
+// Both lists have these, in this order. Some are a slip away from others.
+const parts: List<Text> = ["X1", "X1.", "X16", "X2", "crystals", "null", "null0"]
+
+fn with_both_lists(scenario: fn()) {
+  scenarios.run(main.main, () => {
+    for part in parts {
+      expect put_crystal(part, samples.crystal()).status() == 201
+      expect put_amplifier(part, samples.amplifier()).status() == 201
+    }
+
+    scenario()
+  })
+}
+
+// Returns every `next` that a page of this list can give. The one at i ends a page at part i.
+fn nexts_of(list: Str) -> List<Text> {
+  List.filled_by(parts.size - 1, i => anonymous().get("{list}?limit={i + 1}").text_at("next"))
+}
+
+// Whatever form `next` has, a list goes on from one of its own, and refuses any other.
+fn expect_goes_on_or_refuses(list: Str, nexts: [Text], from: Text) {
+  reply = anonymous().get("{list}?from={from.percent_encode()}")
+  if from == "" {
+    expect parts_in(reply) == parts
+  } else if nexts.find(from) is some(i) {
+    expect parts_in(reply) == parts[i + 1..] and reply.json_at("next") == "null"
+  } else {
+    expect (from, is_refused(reply)) == (from, true)
+  }
+}
+
+test "a list takes no part number, damaged next or next of the other list as its from" {
+  (list, other) = each(("/crystals", "/amplifiers"), ("/amplifiers", "/crystals"))
+  with_both_lists(() => {
+    nexts = nexts_of(list)
+    var froms = parts + nexts + nexts_of(other)
+    for next in nexts {
+      for at in 0..=next.size {
+        froms.append([next[..at], next[at..], "{next[..at]}0{next[at..]}"])
+      }
+
+      froms.append(["{next} ", "\"{next}\"", next + next, next.upper_ascii(), next.lower_ascii()])
+    }
+
+    for from in froms { expect_goes_on_or_refuses(list, nexts, from) }
+  })
+}
+
+test "nor any other text, by itself or after the start of a next" (text: Text, kept: u8) {
+  list = each("/crystals", "/amplifiers")
+  with_both_lists(() => {
+    nexts = nexts_of(list)
+    for from in [text, nexts[0].first_bytes(Int(kept)) + text] {
+      expect_goes_on_or_refuses(list, nexts, from)
+    }
   })
 }
