@@ -31,6 +31,7 @@ None.
 - Datasheets have no dates, so `If-Unmodified-Since` is ignored. But together with `If-None-Match`, it gets 412 for a part that isn't there.
 - A deleted part that's entered again gets 201, and the revision after its last one, even if its values are the same as before. Starting again at 1 would break rule 5.
 - Someone who is partway through a list gets each of the remaining parts once, whatever is deleted meanwhile.
+- A list's `next` names the list and the page's last part, as in `crystals~X16`, and never expires. It's taken as `from` if that list has ever had that part, and one that sorts after it. A `next` in the form that earlier releases gave gets 400.
 - There's room for 10,000 crystals and 10,000 amplifiers. One more gets 507. Deleted parts don't count.
 - A sweep has 201 evenly spaced points, at whole hertz. A band under 200 Hz wide has one at each hertz, so a band of one frequency has one point.
 - A required factor is at least 1, and has at most two decimal places.

@@ -35,7 +35,7 @@ The report has the worst figures in the band, the capacitors to fit from each en
 | `PUT /crystals/:part`, `PUT /amplifiers/:part` | Enters a whole datasheet, or its next revision |
 | `DELETE /crystals/:part`, `DELETE /amplifiers/:part` | Deletes a datasheet, and answers 204, or 404 if there's no such part. The part number may be used again, and its revisions then go on from the last |
 | `GET /crystals/:part`, `GET /amplifiers/:part` | Shows the current revision, whose number in quotes is the `ETag` |
-| `GET /crystals`, `GET /amplifiers` | Lists them, up to `?limit=200` at a time. Pass a page's `next` as `?from=` |
+| `GET /crystals`, `GET /amplifiers` | Lists them, up to `?limit=200` at a time. Pass a page's `next` as `?from=`, until it's `null`. An empty `from` gives the first page, and one that no page of that list could have given gets 400 |
 | `GET /pairs/:crystal/:amplifier` | Reports on a pair |
 | `GET /pairs/:crystal/:amplifier/sweep.csv` | Downloads each point's frequency, negative resistance, margin and drive level. Its name has the revisions, and the resistor and the stray unless both are 0, as in `X16-r1_U3-r1_5600ohm_0ff.csv` |
 | `GET /` | A page for choosing parts to compare |
@@ -131,6 +131,7 @@ The proofs leave out the two ends of a request. It's only tested that the sheet,
 - What reports, sheets and comparisons show, including a sheet's name and a row's link. All three are compared with one plain model, on randomly drawn datasheets, boards, revisions and deletions, and each is raced against revisions and deletions of both kinds.
 - That sweeps and searches are reused, and that an acknowledged revision or deletion of either kind survives a crash, a power loss or a full disk.
 - What `If-Match` and `If-None-Match` allow, and a datasheet's `ETag`. They're compared with a plain model of HTTP's rules, one request at a time and in races.
+- That a list goes on from each `next` that it gives, even after a restart or a deletion, and refuses any other `from`.
 - That a deleted part leaves its list and the first page and frees its room, that someone partway through a list gets each remaining part once, and that a 404 names the unknown part.
 - That an open comparison is told of each revision and deletion, and the limit on how many can be open.
 - The script that refreshes a comparison, src/compare.js, with deleted parts, slow replies, failures, many open tabs and connections that die silently. Whatever bursts of changes come on a slow link, it has one fetch of itself under way at most, and puts up no figures from before a change that it has heard of. It runs in Node.js with stand-ins for the browser, against the built server and a simulated one. Those tests are skipped unless there's a `nodejs` command, or `NODEJS` names another.

@@ -6,6 +6,7 @@ import server/rules
 import server/verbs { Verbs }
 import ./conditions
 import ./datasheets { Amplifier, Crystal, PartNumber }
+import ./refusals { Kind }
 import ./state { Catalog, Deletions, database }
 
 pub fn add_routes(edit router: http.Router<()>) {
@@ -53,7 +54,7 @@ fn show_crystal(_: Anyone, request: Request, part: PartNumber) -> Response {
 }
 
 fn list_crystals(_: Anyone, request: Request, paging: Paging) -> Listing<Crystal> {
-  database.read(request, state => list(state.crystals, paging))
+  database.read(request, state => list(:crystal, state.crystals, state.deleted_crystals, paging))
 }
 
 fn put_amplifier(
@@ -80,7 +81,10 @@ fn show_amplifier(_: Anyone, request: Request, part: PartNumber) -> Response {
 }
 
 fn list_amplifiers(_: Anyone, request: Request, paging: Paging) -> Listing<Amplifier> {
-  database.read(request, state => list(state.amplifiers, paging))
+  database.read(
+    request,
+    state => list(:amplifier, state.amplifiers, state.deleted_amplifiers, paging),
+  )
 }
 
 fn enter<T: Json + Copy + Equal + Owned>(
@@ -158,10 +162,31 @@ fn show<T: Json + Copy + Owned>(request: Request, catalog: Catalog<T>, part: Str
     .header("cache-control", "private")
 }
 
-fn list<T: Copy + Owned>(catalog: Catalog<T>, paging: Paging) -> Listing<T> {
-  page = catalog.all().page(paging.from, paging.limit, (part, sheet) => {
+// The store's own cursors aren't used, since it takes a bad one for the first page's.
+fn list<T: Copy + Owned>(
+  kind: Kind,
+  catalog: Catalog<T>,
+  deleted: Deletions,
+  paging: Paging,
+) -> Listing<T> {
+  // A page's `next` is this and its last part's number. No part number has a tilde.
+  prefix = "{kind.name}s~"
+  after = paging.from.strip_prefix(prefix)
+  if paging.from != "" and not (after is some(part) and could_end_page(catalog, deleted, part)) {
+    fail error.with_field(error.bad_request("it must be a next that this list gave"), "from")
+  }
+
+  page = catalog.all().after(after).page("", paging.limit, (part, sheet) => {
     some(Entry { part, revision: sheet.revision, values: sheet.values })
   })
 
-  Listing { items: page.items, next: page.next }
+  next = page.next.map(_ => "{prefix}{page.items[page.items.size - 1].part}")
+  Listing { items: page.items, next }
+}
+
+// A page only has a `next` if its last part is followed by another. Either may have been deleted
+// since, but the record of that is kept for good.
+fn could_end_page<T: Copy + Owned>(catalog: Catalog<T>, deleted: Deletions, part: Str) -> Bool {
+  (catalog.has(part) or deleted.has(part))
+    and catalog.all().after(part).limit(1).count() + deleted.all().after(part).limit(1).count() > 0
 }

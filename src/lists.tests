@@ -28,6 +28,18 @@ test "a list refuses a from that isn't its own next, which outlasts its part and
   })
 }
 
+test "a next still works once its part and all that followed it are deleted" {
+  with_parts_after_changes(() => {
+    list = each("/crystals", "/amplifiers")
+    next = anonymous().get("{list}?limit=1").text_at("next")
+    for part in parts_in(anonymous().get(list)) {
+      expect anonymous().delete("{list}/{part}").status() == 204
+    }
+
+    expect anonymous().get("{list}?from={next}").body == `{"items":[],"next":null}`
+  })
+}
+
 // Both lists have these, in this order. Some are a slip away from others.
 const parts: List<Text> = ["X1", "X1.", "X16", "X2", "crystals", "null", "null0"]
 
