@@ -43,11 +43,11 @@ def connect():
     return http.client.HTTPConnection("127.0.0.1", int(os.environ["PORT"]), timeout=60)
 
 
-def call(method, path, values=None):
+def call(method, path, values=None, headers={}):
     if not hasattr(local, "connection"):
         local.connection = connect()
     body = values and json.dumps(values)
-    local.connection.request(method, path, body, {"content-type": "application/json"})
+    local.connection.request(method, path, body, {"content-type": "application/json", **headers})
     response = local.connection.getresponse()
     return response, response.read().decode()
 
@@ -204,6 +204,20 @@ def race_revisions():
             reader.result()
 
 
+def race_conditions():
+    """32 engineers at once revise the revision that they all read, on however many cores there are."""
+    path = f"/amplifiers/{part(3)}"
+    with ThreadPoolExecutor(32) as pool:
+        for revision in range(1, 21):
+            seen = {"if-match": call("GET", path)[0].getheader("etag")}
+            swings = range(32 * revision, 32 * revision + 32)
+            replies = pool.map(lambda swing: call("PUT", path, {**AMPLIFIER, "swing_mv": swing}, seen), swings)
+            statuses = [response.status for response, _ in replies]
+            assert sorted(statuses) == [200] + [412] * 31, statuses
+            stored = json.loads(expect(200, "GET", path))
+            assert (stored["revision"], stored["values"]["swing_mv"]) == (revision + 1, swings[statuses.index(200)])
+
+
 @contextmanager
 def running_server():
     with open("server.log", "a") as log:
@@ -223,6 +237,7 @@ with running_server():
     send_largest_reads()
     send_slowest_searches()
     race_revisions()
+    race_conditions()
     empty_catalogs()
 
 with running_server():
