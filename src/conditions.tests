@@ -1,5 +1,4 @@
 // Requests with If-Match or If-None-Match, through the running server.
-import arrays
 import json
 import tasks
 import server/scenarios { Reply, TestClient, anonymous, kill, start }
@@ -242,21 +241,16 @@ test "any requests that race end as they would one at a time" (
 // Few drawn writes have conditions that all hold until one of them commits.
 test "so do writes that each make the others' conditions false" {
   set_time_limit(120s)
-  seen = Condition.tags([Tag { revision: 2 }])
-  (age, calls) = each(
-    (
-      3,
-      arrays.map([Values.these, :those, :those], values => {
-        Call { action: :put(values), if_none_match: :star }
-      }),
-    ),
-    (
-      2,
-      arrays.map([Action.put(:those), :delete, :put(:these)], action => {
-        Call { action, if_match: seen }
-      }),
-    ),
-  )
-
-  expect_one_at_a_time(each(Kind.all), age, calls)
+  kind = each(Kind.all)
+  if each(true, false) {
+    if_new = Call { action: :put(:those), if_none_match: :star }
+    expect_one_at_a_time(kind, 3, [Call { ..if_new, action: :put(:these) }, if_new, if_new])
+  } else {
+    if_seen = Call { action: :put(:those), if_match: :tags([Tag { revision: 2 }]) }
+    expect_one_at_a_time(kind, 2, [
+      if_seen,
+      Call { ..if_seen, action: :delete },
+      Call { ..if_seen, action: :put(:these) },
+    ])
+  }
 }

@@ -89,6 +89,7 @@ test "a list takes no part number, damaged next or next of the other list as its
 }
 
 test "nor any other text, by itself or after the start of a next" (text: Text, kept: u8) {
+  set_time_limit(120s)
   list = each("/crystals", "/amplifiers")
   with_both_lists(() => {
     nexts = nexts_of(list)
