@@ -7,9 +7,9 @@ import ./boards { Board, SeriesResistor, Stray }
 import ./circuit
 import ./datasheets { Amplifier, Band, Crystal, Datasheet }
 import ./engineer { put_amplifier, put_crystal, rows_of, sheet_links }
-import ./main
 import ./resistors
 import ./samples
+import ./scenes { with_server }
 
 with scenarios
 
@@ -249,7 +249,7 @@ fn expect_agreement(
   steps: [Step],
   asked: Asked,
 ) {
-  scenarios.run(main.main, () => {
+  with_server(() => {
     var model = Model {}
     for i, part in Part.all {
       model.take_step(:crystal(part, crystals[i]))

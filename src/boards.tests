@@ -1,9 +1,8 @@
 // Worked examples of pairs on their boards, through the running server.
 import server/scenarios { Reply, anonymous, checkpoint, day, wait }
-import ./datasheets { Crystal }
-import ./engineer { put_amplifier, put_crystal, rows_of, sheet_links }
-import ./examples { expect_report, with_parts }
+import ./engineer { expect_report, put_amplifier, put_crystal, rows_of, sheet_links }
 import ./samples
+import ./scenes { with_parts }
 
 with scenarios
 
@@ -130,7 +129,7 @@ test "a comparison chooses each row's resistor, and chooses again after a revisi
 
     live = anonymous().stream("/compare/events?{query}")
     expect live.next(2s).contains("changed")
-    _ = put_crystal("X16", Crystal { ..samples.crystal(), max_drive_uw: 150 })
+    _ = put_crystal("X16", samples.crystal_with_maximum(150))
     expect live.next(2s).contains("changed")
     expect rows_of(anonymous().get("/compare?{query}"))[0][..7]
       == ["X16 rev 2", "U3 rev 1", "1,783.835 Ω", "44.59", "149 of 150 µW", "Passes", "2,400 Ω"]

@@ -2,15 +2,14 @@
 import json
 import tasks
 import server/scenarios { Reply, TestClient, anonymous, kill, start }
-import ./datasheets { Amplifier, Crystal }
-import ./examples { with_parts_after_changes }
-import ./main
+import ./datasheets { Amplifier }
 import ./samples
+import ./scenes { with_parts, with_server }
 
 with scenarios
 
 test "entering a part only if it's new leaves the one that's there" {
-  with_parts_after_changes(() => {
+  with_parts(() => {
     if_new = anonymous().with_header("if-none-match", "*")
     x25 = anonymous().get("/crystals/X25")
     for values in [anonymous().get("/crystals/X16").json_at("values"), x25.json_at("values")] {
@@ -20,6 +19,7 @@ test "entering a part only if it's new leaves the one that's there" {
     kept = anonymous().get("/crystals/X25")
     expect kept.body == x25.body and kept.int_at("revision") == 1 and kept.header("etag") == `"1"`
 
+    expect anonymous().delete("/amplifiers/RTC").status() == 204
     entered = if_new.put("/amplifiers/RTC", json.encode(samples.amplifier()))
     expect entered.status() == 201 and entered.int_at("revision") == 2
     expect if_new.put("/amplifiers/RTC", json.encode(samples.amplifier())).status() == 412
@@ -29,12 +29,13 @@ test "entering a part only if it's new leaves the one that's there" {
 fn if_at(revision: Int) -> TestClient { anonymous().with_header("if-match", "\"{revision}\"") }
 
 fn x16_with_maximum(max_drive_uw: Int) -> Text {
-  json.encode(Crystal { ..samples.crystal(), max_drive_uw })
+  json.encode(samples.crystal_with_maximum(max_drive_uw))
 }
 
 test "a correction that an engineer hasn't seen isn't overwritten or deleted" {
-  with_parts_after_changes(() => {
+  with_parts(() => {
     x16 = "/crystals/X16"
+    expect anonymous().put(x16, x16_with_maximum(150)).int_at("revision") == 2
     corrected = if_at(2).put(x16, x16_with_maximum(160))
     expect corrected.status() == 200 and corrected.int_at("revision") == 3
 
@@ -53,7 +54,7 @@ test "a correction that an engineer hasn't seen isn't overwritten or deleted" {
 
 test "of 32 engineers who revise the same revision at once, one does, and that outlasts a kill" {
   set_time_limit(120s)
-  with_parts_after_changes(() => {
+  with_parts(() => {
     statuses = simulate(only: [], () => tasks.map_index(32, i => {
       values = json.encode(Amplifier { ..samples.strong_amplifier(), swing_mv: 3_301 + i })
       if_at(1).put("/amplifiers/U3", values).status()
@@ -69,7 +70,8 @@ test "of 32 engineers who revise the same revision at once, one does, and that o
 }
 
 test "a write with an unreadable condition is refused, and a date is no condition" {
-  with_parts_after_changes(() => {
+  with_parts(() => {
+    expect anonymous().put("/crystals/X16", x16_with_maximum(150)).int_at("revision") == 2
     values = x16_with_maximum(160)
 
     // The test client leaves out an empty header, so a space stands in for that.
@@ -200,7 +202,7 @@ test "each form of both headers means what HTTP says, whatever has become of the
   kind = each(Kind.all)
   age = each(0..=4)
   action: Action = each(:put(:these), :put(:those), :delete, :get)
-  scenarios.run(main.main, () => {
+  with_server(() => {
     for i, if_match in conditions {
       for j, if_none_match in conditions {
         part = "P{i}-{j}"
@@ -214,7 +216,7 @@ test "each form of both headers means what HTTP says, whatever has become of the
 }
 
 fn expect_one_at_a_time(kind: Kind, age: Age, calls: [Call; 3]) {
-  scenarios.run(main.main, () => {
+  with_server(() => {
     before = part_of_age(kind, "P", age)
     statuses = simulate(only: [], () => tasks.map(calls, call => call.send(kind, "P")))
     sheet = anonymous().get("/{kind.name}/P")

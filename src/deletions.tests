@@ -1,10 +1,9 @@
 // Deleting datasheets, through the running server.
 import tasks
 import server/scenarios { anonymous, checkpoint, kill, power_loss, set_disk_fault, start }
-import ./datasheets { Crystal }
-import ./engineer { parts_in, put_amplifier, put_crystal }
-import ./examples { expect_report, with_parts }
+import ./engineer { expect_report, parts_in, put_amplifier, put_crystal }
 import ./samples
+import ./scenes { with_parts }
 
 with scenarios
 
@@ -35,7 +34,7 @@ fn expect_unknown(path: Str, kind: Str, part: Str) {
 
 test "deleted parts are gone everywhere, even after a kill, and the others are as they were" {
   with_parts(() => {
-    _ = put_crystal("X16", Crystal { ..samples.crystal(), max_drive_uw: 150 })
+    _ = put_crystal("X16", samples.crystal_with_maximum(150))
 
     enter_like("/crystals/X61", "/crystals/X16")
     expect_report("X61/U1", "passes=true margin=28.19 drive_uw=8")

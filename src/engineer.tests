@@ -30,3 +30,15 @@ pub fn sheet_links(page: Reply) -> List<Text> {
     .list()[1..]
     .map(rest => rest.cut('"').0.replace("&amp;", "&"))
 }
+
+// `fields` is written as in "margin=28.19 passes=true".
+pub fn expect_report(path: Str, fields: Str) {
+  report = anonymous().get("/pairs/{path}")
+  expect fields.words()
+      .map(field => {
+        name = field.cut('=').0
+        "{name}={report.json_at(name)}"
+      })
+      .join(" ")
+    == fields
+}

@@ -1,21 +1,21 @@
 // Going through a list of datasheets in pages, on the running server.
 import server/scenarios { Reply, anonymous, kill, start }
 import ./engineer { parts_in, put_amplifier, put_crystal }
-import ./examples { with_parts_after_changes }
-import ./main
 import ./samples
+import ./scenes { with_parts, with_server }
 
 with scenarios
 
 fn is_refused(reply: Reply) -> Bool { reply.status() == 400 and reply.text_at("field") == "from" }
 
 test "a list refuses a from that isn't its own next, which outlasts its part and a restart" {
-  with_parts_after_changes(() => {
+  with_parts(() => {
     for list in ["/crystals", "/amplifiers"] {
       for slip in ["X16", "null"] { expect is_refused(anonymous().get("{list}?from={slip}")) }
       expect anonymous().get("{list}?from=").body == anonymous().get(list).body
     }
 
+    expect anonymous().delete("/crystals/W32").status() == 204
     first = anonymous().get("/crystals?limit=1")
     expect parts_in(first) == ["X16"]
     next = first.text_at("next")
@@ -29,7 +29,7 @@ test "a list refuses a from that isn't its own next, which outlasts its part and
 }
 
 test "a next still works once its part and all that followed it are deleted" {
-  with_parts_after_changes(() => {
+  with_parts(() => {
     list = each("/crystals", "/amplifiers")
     next = anonymous().get("{list}?limit=1").text_at("next")
     for part in parts_in(anonymous().get(list)) {
@@ -44,7 +44,7 @@ test "a next still works once its part and all that followed it are deleted" {
 const parts: List<Text> = ["X1", "X1.", "X16", "X2", "crystals", "null", "null0"]
 
 fn with_both_lists(scenario: fn()) {
-  scenarios.run(main.main, () => {
+  with_server(() => {
     for part in parts {
       expect put_crystal(part, samples.crystal()).status() == 201
       expect put_amplifier(part, samples.amplifier()).status() == 201

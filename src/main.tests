@@ -8,31 +8,30 @@ import server/scenarios {
 }
 import ./engineer { put_amplifier, put_crystal, rows_of }
 import ./samples
+import ./scenes { with_pair, with_server }
 
 with scenarios
 
-fn with_server(scenario: fn()) { scenarios.run(main, scenario) }
-
 test "new values are a new revision, and the same values aren't" {
   with_server(() => {
-    first = put_crystal("X1", samples.crystal())
+    first = put_crystal("X16", samples.crystal())
     expect first.status() == 201 and first.int_at("revision") == 1
     expect first.json_at("values") == json.encode(samples.crystal())
 
-    again = put_crystal("X1", samples.crystal())
+    again = put_crystal("X16", samples.crystal())
     expect again.status() == 200 and again.int_at("revision") == 1
 
-    expect put_crystal("X1", samples.crystal_with_resistance(50)).int_at("revision") == 2
+    expect put_crystal("X16", samples.crystal_with_resistance(50)).int_at("revision") == 2
     power_loss()
     start([])
-    expect put_crystal("X1", samples.crystal()).int_at("revision") == 3
+    expect put_crystal("X16", samples.crystal()).int_at("revision") == 3
   })
 }
 
 test "revisions that arrive together each get a number of their own" {
   with_server(() => {
     revisions = simulate(only: [], () => tasks.map_index(3, i => {
-      put_crystal("X1", samples.crystal_with_resistance(50 + i)).int_at("revision")
+      put_crystal("X16", samples.crystal_with_resistance(50 + i)).int_at("revision")
     }))
 
     expect revisions.sorted() == [1, 2, 3]
@@ -50,13 +49,13 @@ test "a crystal with a bad value or part number is refused" {
       good.replace("16001600", "1000000001"),
       good.replace(`,"max_drive_uw":100`, ""),
     ] {
-      expect anonymous().put("/crystals/X1", bad).status() == 400
+      expect anonymous().put("/crystals/X16", bad).status() == 400
     }
 
-    upside_down = anonymous().put("/crystals/X1", good.replace("15998400", "16001601"))
+    upside_down = anonymous().put("/crystals/X16", good.replace("15998400", "16001601"))
     expect upside_down.text_at("message") == "band: low_hz must be at most high_hz"
 
-    for part in ["-X1", "X%201", "X%22", "X".repeat(65)] {
+    for part in ["-X16", "X%201", "X%22", "X".repeat(65)] {
       expect anonymous().put("/crystals/{part}", good).status() == 404
     }
 
@@ -66,47 +65,38 @@ test "a crystal with a bad value or part number is refused" {
 
 test "a datasheet reads back as it was last entered" {
   with_server(() => {
-    _ = put_crystal("X1", samples.crystal())
+    _ = put_crystal("X16", samples.crystal())
     expect put_amplifier("U1", samples.amplifier()).status() == 201
     expect put_amplifier("U1", samples.amplifier_with_swing(700)).status() == 200
 
-    expect anonymous().get("/crystals/X1").json_at("values") == json.encode(samples.crystal())
+    expect anonymous().get("/crystals/X16").json_at("values") == json.encode(samples.crystal())
     shown = anonymous().get("/amplifiers/U1")
     expect shown.text_at("part") == "U1" and shown.int_at("revision") == 2
     expect shown.json_at("values") == json.encode(samples.amplifier_with_swing(700))
 
     expect anonymous().get("/crystals/U1").status() == 404
-    expect anonymous().get("/amplifiers/X1").status() == 404
+    expect anonymous().get("/amplifiers/X16").status() == 404
   })
 }
 
 test "datasheets are listed in pages, by part number" {
   with_server(() => {
-    for part in ["X3", "X1", "X2"] { _ = put_crystal(part, samples.crystal()) }
+    for part in ["X18", "X16", "X17"] { _ = put_crystal(part, samples.crystal()) }
     expect anonymous().get("/amplifiers").int_at("items.size") == 0
 
     first = anonymous().get("/crystals?limit=2")
-    expect first.int_at("items.size") == 2 and first.text_at("items.1.part") == "X2"
+    expect first.int_at("items.size") == 2 and first.text_at("items.1.part") == "X17"
     second = anonymous().get("/crystals?limit=2&from={first.text_at("next")}")
-    expect second.text_at("items.0.part") == "X3" and second.json_at("next") == "null"
-  })
-}
-
-// Starts the server with the sample parts entered as X1 and U1.
-fn with_sample_pair(scenario: fn()) {
-  with_server(() => {
-    expect put_crystal("X1", samples.crystal()).status() == 201
-    expect put_amplifier("U1", samples.amplifier()).status() == 201
-    scenario()
+    expect second.text_at("items.0.part") == "X18" and second.json_at("next") == "null"
   })
 }
 
 test "a pair's report has its revisions, its verdict and the capacitors to fit" {
-  with_sample_pair(() => {
-    report = anonymous().get("/pairs/X1/U1")
+  with_pair(() => {
+    report = anonymous().get("/pairs/X16/U1")
     expect report.body
       == [
-        `{"crystal":"X1","crystal_revision":1,"amplifier":"U1","amplifier_revision":1`,
+        `{"crystal":"X16","crystal_revision":1,"amplifier":"U1","amplifier_revision":1`,
         `"passes":true,"meets_margin":true,"within_drive":true,"negative_resistance_mohm":1127643`,
         `"margin":28.19,"required_margin":5.00,"drive_uw":8,"max_drive_uw":100`,
         `"input_capacitor_ff":11000,"output_capacitor_ff":12000`,
@@ -117,29 +107,29 @@ test "a pair's report has its revisions, its verdict and the capacitors to fit" 
 }
 
 test "a request can ask for another factor, but not one under 1" {
-  with_sample_pair(() => {
-    expect anonymous().get("/pairs/X1/U1?required_margin=28.19").json_at("passes") == "true"
-    expect anonymous().get("/pairs/X1/U1?required_margin=28.2").json_at("passes") == "false"
+  with_pair(() => {
+    expect anonymous().get("/pairs/X16/U1?required_margin=28.19").json_at("passes") == "true"
+    expect anonymous().get("/pairs/X16/U1?required_margin=28.2").json_at("passes") == "false"
     for bad in ["0.99", "-5", "5.001", "five", ""] {
-      expect anonymous().get("/pairs/X1/U1?required_margin={bad}").status() == 400
+      expect anonymous().get("/pairs/X16/U1?required_margin={bad}").status() == 400
     }
   })
 }
 
 test "a pair with an unknown part says which one" {
-  with_sample_pair(() => {
-    no_crystal = anonymous().get("/pairs/X2/U1")
+  with_pair(() => {
+    no_crystal = anonymous().get("/pairs/X17/U1")
     expect no_crystal.status() == 404 and no_crystal.text_at("error") == "unknown_crystal"
-    no_amplifier = anonymous().get("/pairs/X1/U2")
+    no_amplifier = anonymous().get("/pairs/X16/U2")
     expect no_amplifier.status() == 404 and no_amplifier.text_at("error") == "unknown_amplifier"
   })
 }
 
 test "the error for an unknown part gives its whole part number, on every route" {
-  with_sample_pair(() => {
+  with_pair(() => {
     part = each("Z9", "Z".repeat(64))
-    (kind, crystal, amplifier) = each(("crystal", part, "U1"), ("amplifier", "X1", part))
-    selection = "crystal=X1&amplifier=U1&{kind}={part}"
+    (kind, crystal, amplifier) = each(("crystal", part, "U1"), ("amplifier", "X16", part))
+    selection = "crystal=X16&amplifier=U1&{kind}={part}"
     for path in [
       "/pairs/{crystal}/{amplifier}",
       "/pairs/{crystal}/{amplifier}/sweep.csv",
@@ -160,14 +150,14 @@ fn sweeps_since(since: Checkpoint) -> Int {
 }
 
 test "a pair is swept once, however often and whenever it's asked for" {
-  with_sample_pair(() => {
+  with_pair(() => {
     since = checkpoint()
-    expect anonymous().get("/pairs/X1/U1").int_at("drive_uw") == 8
+    expect anonymous().get("/pairs/X16/U1").int_at("drive_uw") == 8
 
-    _ = put_crystal("X1", samples.crystal())
-    _ = put_crystal("X2", samples.crystal())
+    _ = put_crystal("X16", samples.crystal())
+    _ = put_crystal("X17", samples.crystal())
     wait(day * 400, jumps: 2)
-    expect anonymous().get("/pairs/X1/U1?required_margin=30").json_at("passes") == "false"
+    expect anonymous().get("/pairs/X16/U1?required_margin=30").json_at("passes") == "false"
     expect sweeps_since(since) == 1
   })
 }
@@ -175,53 +165,53 @@ test "a pair is swept once, however often and whenever it's asked for" {
 // The first round's sweeps aren't counted. A request that misses the cache just as another's sweep
 // is being stored makes one of its own.
 test "requests that arrive together get the same answer, which is then kept" {
-  with_sample_pair(() => simulate(only: [], () => {
-    first = tasks.map_index(3, _ => anonymous().get("/pairs/X1/U1"))
+  with_pair(() => simulate(only: [], () => {
+    first = tasks.map_index(3, _ => anonymous().get("/pairs/X16/U1"))
     since = checkpoint()
-    second = tasks.map_index(3, _ => anonymous().get("/pairs/X1/U1"))
+    second = tasks.map_index(3, _ => anonymous().get("/pairs/X16/U1"))
     expect (first + second).all(reply => reply.int_at("drive_uw") == 8)
     expect sweeps_since(since) == 0
   }))
 }
 
 test "a revision to either datasheet ends the sweeps of its own pairs, and no others" {
-  with_sample_pair(() => {
-    _ = put_crystal("X2", samples.crystal())
-    for pair in ["X1/U1", "X2/U1"] {
+  with_pair(() => {
+    _ = put_crystal("X17", samples.crystal())
+    for pair in ["X16/U1", "X17/U1"] {
       expect anonymous().get("/pairs/{pair}").json_at("passes") == "true"
     }
 
     since = checkpoint()
-    _ = put_crystal("X1", samples.crystal_with_resistance(400))
-    revised = anonymous().get("/pairs/X1/U1")
+    _ = put_crystal("X16", samples.crystal_with_resistance(400))
+    revised = anonymous().get("/pairs/X16/U1")
     expect revised.int_at("crystal_revision") == 2 and revised.json_at("margin") == "2.81"
-    expect anonymous().get("/pairs/X2/U1").json_at("passes") == "true"
+    expect anonymous().get("/pairs/X17/U1").json_at("passes") == "true"
     expect sweeps_since(since) == 1
 
     _ = put_amplifier("U1", samples.amplifier_with_swing(3_000))
-    overdriven = anonymous().get("/pairs/X2/U1")
+    overdriven = anonymous().get("/pairs/X17/U1")
     expect overdriven.int_at("amplifier_revision") == 2 and overdriven.int_at("drive_uw") == 182
     expect overdriven.json_at("passes") == "false"
   })
 }
 
 test "whatever fails, an acknowledged revision is kept, and the report follows what's stored" {
-  with_sample_pair(() => {
-    _ = anonymous().get("/pairs/X1/U1")
-    reply = simulate(() => put_crystal("X1", samples.crystal_with_resistance(400)))
+  with_pair(() => {
+    _ = anonymous().get("/pairs/X16/U1")
+    reply = simulate(() => put_crystal("X16", samples.crystal_with_resistance(400)))
 
-    revision = anonymous().get("/crystals/X1").int_at("revision")
+    revision = anonymous().get("/crystals/X16").int_at("revision")
     if reply.end is :status(200) { expect revision == 2 }
-    expect anonymous().get("/pairs/X1/U1").json_at("margin")
+    expect anonymous().get("/pairs/X16/U1").json_at("margin")
       == if revision == 2 { "2.81" } else { "28.19" }
 
-    expect put_crystal("X1", samples.crystal_with_resistance(400)).int_at("revision") == 2
+    expect put_crystal("X16", samples.crystal_with_resistance(400)).int_at("revision") == 2
   })
 }
 
 test "whatever fails, an amplifier's acknowledged revision is kept too, and the report follows" {
-  with_sample_pair(() => {
-    _ = anonymous().get("/pairs/X1/U1")
+  with_pair(() => {
+    _ = anonymous().get("/pairs/X16/U1")
     reply = simulate(() => put_amplifier("U1", samples.amplifier_with_swing(3_000)))
 
     stored = anonymous().get("/amplifiers/U1")
@@ -230,7 +220,7 @@ test "whatever fails, an amplifier's acknowledged revision is kept too, and the 
     expect (
       revision,
       stored.int_at("values.swing_mv"),
-      anonymous().get("/pairs/X1/U1").int_at("drive_uw"),
+      anonymous().get("/pairs/X16/U1").int_at("drive_uw"),
     ) == if revision == 2 { (2, 3_000, 182) } else { (1, 600, 8) }
 
     // A failed sync mustn't spoil what's saved after it.
@@ -244,7 +234,7 @@ test "whatever fails, an amplifier's acknowledged revision is kept too, and the 
 
 // The second of two equal requests changes nothing, but its reply still says that they're saved.
 test "whatever fails, no number that racing engineers are given stands for other values" {
-  with_sample_pair(() => {
+  with_pair(() => {
     swings = [700, 700, 800]
     replies = simulate(() => {
       tasks.map(swings, swing => put_amplifier("U1", samples.amplifier_with_swing(swing)))
@@ -264,46 +254,46 @@ test "whatever fails, no number that racing engineers are given stands for other
 }
 
 test "on a full disk, a revision to either kind is refused, and takes no number" {
-  with_sample_pair(() => {
-    before = anonymous().get("/pairs/X1/U1").body
+  with_pair(() => {
+    before = anonymous().get("/pairs/X16/U1").body
     set_disk_fault(:full)
-    expect put_crystal("X1", samples.crystal_with_resistance(400)).status() == 507
+    expect put_crystal("X16", samples.crystal_with_resistance(400)).status() == 507
     expect put_amplifier("U1", samples.amplifier_with_swing(3_000)).status() == 507
-    expect anonymous().get("/pairs/X1/U1").body == before
+    expect anonymous().get("/pairs/X16/U1").body == before
 
     set_disk_fault(:ok)
-    expect put_crystal("X1", samples.crystal_with_resistance(50)).int_at("revision") == 2
+    expect put_crystal("X16", samples.crystal_with_resistance(50)).int_at("revision") == 2
     expect put_amplifier("U1", samples.amplifier_with_swing(700)).int_at("revision") == 2
   })
 }
 
 test "among other requests, no engineer is served an answer from before their own revision" {
-  with_sample_pair(() => {
+  with_pair(() => {
     _ = simulate(
       only: [],
       () => tasks.all(
         () => {
-          _ = put_crystal("X1", samples.crystal_with_resistance(400))
-          expect anonymous().get("/pairs/X1/U1").json_at("margin") == "2.81"
+          _ = put_crystal("X16", samples.crystal_with_resistance(400))
+          expect anonymous().get("/pairs/X16/U1").json_at("margin") == "2.81"
         },
         () => {
           _ = put_amplifier("U1", samples.amplifier_with_swing(3_000))
-          expect anonymous().get("/pairs/X1/U1").json_at("within_drive") == "false"
+          expect anonymous().get("/pairs/X16/U1").json_at("within_drive") == "false"
         },
-        () => { expect anonymous().get("/pairs/X1/U1").status() == 200 },
+        () => { expect anonymous().get("/pairs/X16/U1").status() == 200 },
       ),
     )
 
-    report = anonymous().get("/pairs/X1/U1")
+    report = anonymous().get("/pairs/X16/U1")
     expect report.json_at("margin") == "2.81" and report.int_at("drive_uw") == 1_820
   })
 }
 
 test "a sheet has each point of the current sweep, which it shares with the report" {
-  with_sample_pair(() => {
+  with_pair(() => {
     since = checkpoint()
-    _ = anonymous().get("/pairs/X1/U1")
-    sheet = anonymous().get("/pairs/X1/U1/sweep.csv")
+    _ = anonymous().get("/pairs/X16/U1")
+    sheet = anonymous().get("/pairs/X16/U1/sweep.csv")
     expect sweeps_since(since) == 1
     expect sheet.header("content-type") == "text/csv; charset=utf-8"
     expect sheet.header("cache-control").contains("no-store")
@@ -313,46 +303,46 @@ test "a sheet has each point of the current sweep, which it shares with the repo
     expect lines[0] == "frequency_hz,negative_resistance_mohm,margin,drive_uw"
     expect lines[1] == "15998400,1128055,28.20,8" and lines[201] == "16001600,1127643,28.19,8"
 
-    _ = put_crystal("X1", samples.crystal_with_resistance(400))
-    revised = anonymous().get("/pairs/X1/U1/sweep.csv")
-    expect revised.header("content-disposition").contains(`filename="X1-r2_U1-r1.csv"`)
+    _ = put_crystal("X16", samples.crystal_with_resistance(400))
+    revised = anonymous().get("/pairs/X16/U1/sweep.csv")
+    expect revised.header("content-disposition").contains(`filename="X16-r2_U1-r1.csv"`)
     expect revised.body.lines()[201] == "16001600,1127643,2.81,73"
 
-    expect anonymous().get("/pairs/X1/U2/sweep.csv").status() == 404
+    expect anonymous().get("/pairs/X16/U2/sweep.csv").status() == 404
   })
 }
 
 test "the first page offers every part, and the board's fields" {
-  with_sample_pair(() => {
+  with_pair(() => {
     form = anonymous().get("/").body
-    expect form.contains("<option>X1</option>") and form.contains("<option>U1</option>")
+    expect form.contains("<option>X16</option>") and form.contains("<option>U1</option>")
     expect form.contains(`<input name="stray_ff"`)
     expect form.contains(`<input name="series_resistor_ohm"`)
   })
 }
 
 test "a comparison has a row for each crystal with each amplifier" {
-  with_sample_pair(() => {
-    _ = put_crystal("X2", samples.crystal())
-    _ = put_crystal("X2", samples.crystal_with_resistance(400))
+  with_pair(() => {
+    _ = put_crystal("X17", samples.crystal())
+    _ = put_crystal("X17", samples.crystal_with_resistance(400))
     _ = put_amplifier("U2", samples.amplifier_with_swing(3_000))
 
-    page = anonymous().get("/compare?crystal=X1&crystal=X2&amplifier=U1&amplifier=U2")
+    page = anonymous().get("/compare?crystal=X16&crystal=X17&amplifier=U1&amplifier=U2")
     expect rows_of(page) == [
       [
-        "X1 rev 1", "U1 rev 1", "1,127.643 Ω", "28.19", "8 of 100 µW", "Passes", "0 Ω", "8,000 fF",
+        "X16 rev 1", "U1 rev 1", "1,127.643 Ω", "28.19", "8 of 100 µW", "Passes", "0 Ω", "8,000 fF",
         "CSV",
       ],
       [
-        "X1 rev 1", "U2 rev 1", "1,127.643 Ω", "28.19", "182 of 100 µW", "Fails: overdriven",
+        "X16 rev 1", "U2 rev 1", "1,127.643 Ω", "28.19", "182 of 100 µW", "Fails: overdriven",
         "0 Ω", "8,000 fF", "CSV",
       ],
       [
-        "X2 rev 2", "U1 rev 1", "1,127.643 Ω", "2.81", "73 of 100 µW", "Fails: low margin",
+        "X17 rev 2", "U1 rev 1", "1,127.643 Ω", "2.81", "73 of 100 µW", "Fails: low margin",
         "0 Ω", "8,000 fF", "CSV",
       ],
       [
-        "X2 rev 2",
+        "X17 rev 2",
         "U2 rev 1",
         "1,127.643 Ω",
         "2.81",
@@ -363,58 +353,58 @@ test "a comparison has a row for each crystal with each amplifier" {
         "CSV",
       ],
     ]
-    expect page.body.contains(`href="/pairs/X2/U1/sweep.csv"`)
+    expect page.body.contains(`href="/pairs/X17/U1/sweep.csv"`)
     expect page.header("cache-control").contains("no-store")
 
-    expect rows_of(anonymous().get("/compare?crystal=X2&amplifier=U1&required_margin=2"))[0]
+    expect rows_of(anonymous().get("/compare?crystal=X17&amplifier=U1&required_margin=2"))[0]
       .has("Passes")
   })
 }
 
 test "a comparison needs 1 to 200 pairs of known parts" {
-  with_sample_pair(() => {
-    expect anonymous().get("/compare?crystal=X1").status() == 400
-    expect anonymous().get("/compare?amplifier=U1{"&crystal=X1".repeat(201)}").status() == 400
+  with_pair(() => {
+    expect anonymous().get("/compare?crystal=X16").status() == 400
+    expect anonymous().get("/compare?amplifier=U1{"&crystal=X16".repeat(201)}").status() == 400
     expect anonymous().get("/compare?crystal=%3Cb%3E&amplifier=U1").status() == 400
-    expect anonymous().get("/compare?crystal=X1&amplifier=U1&amplifier=U2").status() == 404
+    expect anonymous().get("/compare?crystal=X16&amplifier=U1&amplifier=U2").status() == 404
   })
 }
 
 test "an open comparison hears of each revision to its own parts, and of nothing else" {
-  with_sample_pair(() => {
-    expect anonymous().get("/compare?crystal=X1&amplifier=U1").body.contains(`src="/compare.js"`)
+  with_pair(() => {
+    expect anonymous().get("/compare?crystal=X16&amplifier=U1").body.contains(`src="/compare.js"`)
     expect anonymous().get("/compare.js").body.contains("/compare/events")
 
-    live = anonymous().stream("/compare/events?crystal=X1&amplifier=U1")
+    live = anonymous().stream("/compare/events?crystal=X16&amplifier=U1")
     expect live.next(2s).contains("changed")
 
-    _ = put_crystal("X1", samples.crystal())
-    _ = put_crystal("X2", samples.crystal())
+    _ = put_crystal("X16", samples.crystal())
+    _ = put_crystal("X17", samples.crystal())
     expect live.read_for(5s).is_empty()
 
-    _ = put_crystal("X1", samples.crystal_with_resistance(400))
+    _ = put_crystal("X16", samples.crystal_with_resistance(400))
     expect live.next(2s).contains("changed")
-    expect rows_of(anonymous().get("/compare?crystal=X1&amplifier=U1"))[0].has("Fails: low margin")
+    expect rows_of(anonymous().get("/compare?crystal=X16&amplifier=U1"))[0].has("Fails: low margin")
 
     _ = put_amplifier("U1", samples.amplifier_with_swing(700))
     expect live.next(2s).contains("changed")
 
-    expect anonymous().stream("/compare/events?crystal=X3&amplifier=U1").response.status() == 404
-    expect anonymous().stream("/compare/events?crystal=X1").response.status() == 400
+    expect anonymous().stream("/compare/events?crystal=X18&amplifier=U1").response.status() == 404
+    expect anonymous().stream("/compare/events?crystal=X16").response.status() == 400
   })
 }
 
 test "a comparison of several pairs hears of a revision to any of its parts" {
-  with_sample_pair(() => {
-    _ = put_crystal("X2", samples.crystal())
+  with_pair(() => {
+    _ = put_crystal("X17", samples.crystal())
     _ = put_amplifier("U2", samples.amplifier())
-    live = anonymous().stream("/compare/events?crystal=X1&crystal=X2&amplifier=U1&amplifier=U2")
+    live = anonymous().stream("/compare/events?crystal=X16&crystal=X17&amplifier=U1&amplifier=U2")
     expect live.next(2s).contains("changed")
 
-    for number in [1, 2] {
-      _ = put_crystal("X{number}", samples.crystal_with_resistance(400))
+    for (crystal, amplifier) in [("X16", "U1"), ("X17", "U2")] {
+      _ = put_crystal(crystal, samples.crystal_with_resistance(400))
       expect live.read_for(2s).count(event => event.contains("changed")) == 1
-      _ = put_amplifier("U{number}", samples.amplifier_with_swing(700))
+      _ = put_amplifier(amplifier, samples.amplifier_with_swing(700))
       expect live.read_for(2s).count(event => event.contains("changed")) == 1
     }
   })
@@ -422,20 +412,20 @@ test "a comparison of several pairs hears of a revision to any of its parts" {
 
 test "an address with 100 comparisons open is refused another stream until one closes" {
   scenarios.run(main, settings: ["STET_BEHIND_PROXY=http", "HOSTS=127.0.0.1"], () => {
-    for part in ["X1", "X2"] { _ = put_crystal(part, samples.crystal()) }
+    for part in ["X16", "X17"] { _ = put_crystal(part, samples.crystal()) }
     _ = put_amplifier("U1", samples.amplifier())
     office = anonymous().with_header("x-forwarded-for", "192.0.2.1")
     lab = anonymous().with_header("x-forwarded-for", "198.51.100.1")
 
-    open = List.filled_by(100, _ => office.stream("/compare/events?crystal=X1&amplifier=U1"))
+    open = List.filled_by(100, _ => office.stream("/compare/events?crystal=X16&amplifier=U1"))
     expect open.all(live => live.next(2s).contains("changed"))
 
-    another = "/compare/events?crystal=X2&amplifier=U1"
+    another = "/compare/events?crystal=X17&amplifier=U1"
     expect office.stream(another).response.status() == 429
-    expect office.get("/compare?crystal=X2&amplifier=U1").status() == 200
+    expect office.get("/compare?crystal=X17&amplifier=U1").status() == 200
     expect lab.stream(another).next(2s).contains("changed")
 
-    _ = put_crystal("X1", samples.crystal_with_resistance(400))
+    _ = put_crystal("X16", samples.crystal_with_resistance(400))
     expect open.all(live => live.next(2s).contains("changed"))
 
     open[0].close()

@@ -1,7 +1,5 @@
 import server/scenarios { Reply, anonymous }
-import ./engineer { put_amplifier, put_crystal }
-import ./main
-import ./samples
+import ./scenes { with_pair }
 
 with scenarios
 
@@ -19,14 +17,6 @@ fn ask_all(query: Str) -> List<Reply> {
     anonymous().stream("{route}{query}").response
   } else {
     anonymous().get("{route}{query}")
-  })
-}
-
-fn with_pair(scenario: fn()) {
-  scenarios.run(main.main, () => {
-    expect put_crystal("X16", samples.crystal()).status() == 201
-    expect put_amplifier("U1", samples.amplifier()).status() == 201
-    scenario()
   })
 }
 

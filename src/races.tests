@@ -3,7 +3,6 @@ import json
 import tasks
 import server/cached
 import server/scenarios { Reply, anonymous, wait }
-import ./datasheets { Crystal }
 import ./engineer { put_amplifier, put_crystal, rows_of }
 import ./main
 import ./samples
@@ -28,24 +27,24 @@ fn slow_main() -> u8 {
 
 fn with_slow_sweeps(scenario: fn()) {
   scenarios.run(slow_main, () => {
-    for part in ["X1", "X2"] { expect put_crystal(part, samples.crystal()).status() == 201 }
+    for part in ["X16", "X17"] { expect put_crystal(part, samples.crystal()).status() == 201 }
     expect put_amplifier("U1", samples.amplifier()).status() == 201
     scenario()
   })
 }
 
 const paths: List<Text> = [
-  "/pairs/X1/U1",
-  "/pairs/X1/U1/sweep.csv",
-  "/compare?crystal=X1&amplifier=U1",
+  "/pairs/X16/U1",
+  "/pairs/X16/U1/sweep.csv",
+  "/compare?crystal=X16&amplifier=U1",
 ]
 
 type Part = crystal | amplifier
 
-// Each step gives X1 or U1 values that change its figures.
+// Each step gives X16 or U1 values that change its figures.
 fn revise(part: Part, step: Int) {
   reply = match part {
-    :crystal => put_crystal("X1", samples.crystal_with_resistance(400 + step))
+    :crystal => put_crystal("X16", samples.crystal_with_resistance(400 + step))
     :amplifier => put_amplifier("U1", samples.amplifier_with_swing(3_000 + 100 * step))
   }
 
@@ -93,7 +92,7 @@ test "a request that a deletion overtakes gets 404, or the new figures if the pa
     if is_kept { expect anonymous().get(path).status() == 200 }
 
     (kind, part, changed) = each(
-      ("crystal", "X1", json.encode(samples.crystal_with_resistance(400))),
+      ("crystal", "X16", json.encode(samples.crystal_with_resistance(400))),
       ("amplifier", "U1", json.encode(samples.amplifier_with_swing(3_000))),
     )
 
@@ -117,7 +116,7 @@ test "a request that a deletion overtakes gets 404, or the new figures if the pa
 test "a comparison drops a finished row if its crystal is revised while a later row is swept" {
   with_slow_sweeps(() => {
     (page, _) = tasks.all(
-      () => anonymous().get("/compare?crystal=X1&crystal=X2&amplifier=U1"),
+      () => anonymous().get("/compare?crystal=X16&crystal=X17&amplifier=U1"),
       () => {
         wait(1500ms)
         revise(:crystal, 0)
@@ -125,16 +124,16 @@ test "a comparison drops a finished row if its crystal is revised while a later 
     )
 
     expect rows_of(page).map(row => (row[0], row[3]))
-      == [("X1 rev 2", "2.81"), ("X2 rev 1", "28.19")]
+      == [("X16 rev 2", "2.81"), ("X17 rev 1", "28.19")]
   })
 }
 
 // The search takes the first second, and the sweep the next.
 test "a resistor that was chosen for an older revision isn't served" {
   (path, shown) = each(
-    ("/pairs/X1/U3?", `"series_resistor_ohm":2400`),
-    ("/pairs/X1/U3/sweep.csv?", "X1-r2_U3-r1_2400ohm_0ff.csv"),
-    ("/compare?crystal=X1&amplifier=U3&", "2,400 Ω"),
+    ("/pairs/X16/U3?", `"series_resistor_ohm":2400`),
+    ("/pairs/X16/U3/sweep.csv?", "X16-r2_U3-r1_2400ohm_0ff.csv"),
+    ("/compare?crystal=X16&amplifier=U3&", "2,400 Ω"),
   )
 
   with_slow_sweeps(() => {
@@ -148,7 +147,7 @@ test "a resistor that was chosen for an older revision isn't served" {
       () => anonymous().get(auto),
       () => {
         wait(delay)
-        _ = put_crystal("X1", Crystal { ..samples.crystal(), max_drive_uw: 150 })
+        _ = put_crystal("X16", samples.crystal_with_maximum(150))
       },
     )
 
@@ -172,7 +171,7 @@ test "engineers who ask about one pair on different boards at once each get thei
 
     simulate(only: [], () => {
       _ = tasks.map(cases, ((query, figures)) => {
-        report = anonymous().get("/pairs/X1/U3?{query}")
+        report = anonymous().get("/pairs/X16/U3?{query}")
         expect (
           report.int_at("series_resistor_ohm"),
           report.int_at("stray_ff"),

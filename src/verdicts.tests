@@ -30,8 +30,8 @@ test "a margin of just the required factor passes, and one milliohm more fails" 
 }
 
 test "a drive level at the maximum passes, and 7.28 µW is over a maximum of 7" {
-  expect judge_sample(Crystal { ..samples.crystal(), max_drive_uw: 8 }).passes
-  verdict = judge_sample(Crystal { ..samples.crystal(), max_drive_uw: 7 })
+  expect judge_sample(samples.crystal_with_maximum(8)).passes
+  verdict = judge_sample(samples.crystal_with_maximum(7))
   expect not verdict.passes and verdict.meets_margin
 }
 
