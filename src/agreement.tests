@@ -5,8 +5,8 @@ import json
 import server/scenarios { Reply, anonymous, power_loss, start }
 import ./boards { Board, SeriesResistor, Stray }
 import ./circuit
-import ./datasheets { Amplifier, Band, Crystal, Datasheet }
-import ./engineer { put_amplifier, put_crystal, rows_of, sheet_links }
+import ./datasheets { Amplifier, Band, Crystal, Datasheet, Kind }
+import ./engineer { path_of, put_amplifier, put_crystal, rows_of, sheet_links }
 import ./resistors
 import ./samples
 import ./scenes { with_server }
@@ -14,22 +14,24 @@ import ./scenes { with_server }
 with scenarios
 
 // A crystal and an amplifier may have the same part number, and each of these names one of both.
-type Part = b | a
+type PartName = b | a
 
-type Kind = crystal | amplifier
-
-type Step = crystal(Part, Crystal) | amplifier(Part, Amplifier) | delete(Kind, Part) | power_loss
+type Step =
+  | crystal(PartName, Crystal)
+  | amplifier(PartName, Amplifier)
+  | delete(Kind, PartName)
+  | power_loss
 
 // A deleted part keeps its last datasheet here, and is also in `deleted`.
 data Model {
-  crystals: Map<Part, Datasheet<Crystal>> = Map(),
-  amplifiers: Map<Part, Datasheet<Amplifier>> = Map(),
-  deleted: List<(Kind, Part)> = [],
+  crystals: Map<PartName, Datasheet<Crystal>> = Map(),
+  amplifiers: Map<PartName, Datasheet<Amplifier>> = Map(),
+  deleted: List<(Kind, PartName)> = [],
 }
 
 fn enter<T: Copy + Equal + Owned>(
-  edit catalog: Map<Part, Datasheet<T>>,
-  part: Part,
+  edit catalog: Map<PartName, Datasheet<T>>,
+  part: PartName,
   values: T,
   was_deleted: Bool,
 ) {
@@ -52,7 +54,7 @@ fn Model.take_step(edit self, step: Step) {
       expect put_amplifier(part.name, values).int_at("revision") == @amplifiers[part].revision
     }
     :delete(kind, part) => {
-      expect anonymous().delete("/{kind.name}s/{part.name}").status()
+      expect anonymous().delete(path_of(kind, part.name)).status()
         == if @deleted.has((kind, part)) { 404 } else { 204 }
       @deleted.push_unique((kind, part))
     }
@@ -99,7 +101,7 @@ fn board_for(crystal: Crystal, amplifier: Amplifier, asked: Asked) -> Board {
 
 fn hundredths(n: Int) -> Text { "{n / 100}.{(n % 100).zero_pad(2)}" }
 
-fn Model.expect_sheet(self, x: Part, u: Part, board: Board, sheet: Reply) {
+fn Model.expect_sheet(self, x: PartName, u: PartName, board: Board, sheet: Reply) {
   (crystal, amplifier) = (@crystals[x], @amplifiers[u])
   expect sheet.body.lines()[1..].map(line => Text(line))
     == figures_of(crystal.values, amplifier.values, board)
@@ -111,7 +113,7 @@ fn Model.expect_sheet(self, x: Part, u: Part, board: Board, sheet: Reply) {
 }
 
 // Checks a pair's report, and its row of the comparison.
-fn Model.expect_verdict(self, x: Part, u: Part, asked: Asked, board: Board, row: [Text]) {
+fn Model.expect_verdict(self, x: PartName, u: PartName, asked: Asked, board: Board, row: [Text]) {
   (crystal, amplifier) = (@crystals[x], @amplifiers[u])
   required = asked.required
   figures = figures_of(crystal.values, amplifier.values, board)
@@ -177,12 +179,12 @@ fn Model.expect_verdict(self, x: Part, u: Part, asked: Asked, board: Board, row:
   expect row[7] == "{load.with_commas()} fF{load_remark}"
 }
 
-fn Model.remaining(self, kind: Kind) -> List<Part> {
-  Part.all.filter(part => not @deleted.has((kind, part)))
+fn Model.remaining(self, kind: Kind) -> List<PartName> {
+  PartName.all.filter(part => not @deleted.has((kind, part)))
 }
 
 // Checks that a request for these parts is refused, in the name of one that's deleted.
-fn Model.expect_gone(self, path: Str, named: [(Kind, Part)]) {
+fn Model.expect_gone(self, path: Str, named: [(Kind, PartName)]) {
   reply = anonymous().get(path)
   expect reply.status() == 404
   expect named.any(((kind, part)) => {
@@ -194,9 +196,9 @@ fn Model.expect_gone(self, path: Str, named: [(Kind, Part)]) {
 
 fn Model.expect_deleted_refused(self, asked: Asked) {
   for (kind, part) in @deleted {
-    expect anonymous().get("/{kind.name}s/{part.name}").status() == 404
+    expect anonymous().get(path_of(kind, part.name)).status() == 404
     @expect_gone("/compare?crystal=b&crystal=a&amplifier=b&amplifier=a&{asked.query()}", @deleted)
-    for other in Part.all {
+    for other in PartName.all {
       (x, u) = if kind is :crystal { (part, other) } else { (other, part) }
       for route in ["", "/sweep.csv"] {
         @expect_gone("/pairs/{x.name}/{u.name}{route}?{asked.query()}", [
@@ -251,7 +253,7 @@ fn expect_agreement(
 ) {
   with_server(() => {
     var model = Model {}
-    for i, part in Part.all {
+    for i, part in PartName.all {
       model.take_step(:crystal(part, crystals[i]))
       model.take_step(:amplifier(part, amplifiers[i]))
     }

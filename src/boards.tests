@@ -2,7 +2,7 @@
 import server/scenarios { Reply, anonymous, checkpoint, day, wait }
 import ./engineer { expect_report, put_amplifier, put_crystal, rows_of, sheet_links }
 import ./samples
-import ./scenes { with_parts }
+import ./scenes { Work, with_parts, work_since }
 
 with scenarios
 
@@ -140,21 +140,19 @@ test "a comparison chooses each row's resistor, and chooses again after a revisi
   })
 }
 
-// Returns how many searches and sweeps the request took.
-fn work_for(path: Str) -> (Int, Int) {
+fn work_for(path: Str) -> Work {
   since = checkpoint()
   expect anonymous().get(path).status() == 200
-  lines = since.log_lines()
-  (lines.count(line => line.contains("choosing")), lines.count(line => line.contains("sweeping")))
+  work_since(since)
 }
 
 test "no search or sweep is repeated, on any route, until a datasheet is revised" {
   with_parts(() => {
     auto = "series_resistor_ohm=auto"
-    expect work_for("/pairs/X16/U3?{auto}") == (1, 1)
-    expect work_for("/pairs/X16/U3?{auto}&required_margin=10") == (1, 0)
-    expect work_for("/pairs/X16/U3?{auto}&stray_ff=3000") == (1, 1)
-    expect work_for("/pairs/X25/U3?{auto}&required_margin=10") == (1, 1)
+    expect work_for("/pairs/X16/U3?{auto}") == Work { searches: 1, sweeps: 1 }
+    expect work_for("/pairs/X16/U3?{auto}&required_margin=10") == Work { searches: 1 }
+    expect work_for("/pairs/X16/U3?{auto}&stray_ff=3000") == Work { searches: 1, sweeps: 1 }
+    expect work_for("/pairs/X25/U3?{auto}&required_margin=10") == Work { searches: 1, sweeps: 1 }
 
     wait(day * 400, jumps: 2)
     for path in [
@@ -165,13 +163,13 @@ test "no search or sweep is repeated, on any route, until a datasheet is revised
       "/pairs/X25/U3",
       "/compare?crystal=X16&crystal=X25&amplifier=U3&{auto}&required_margin=10",
     ] {
-      expect (path, work_for(path)) == (path, (0, 0))
+      expect (path, work_for(path)) == (path, Work {})
     }
 
     _ = put_crystal("X16", samples.crystal_with_resistance(41))
     expect work_for("/compare?crystal=X16&crystal=X25&amplifier=U3&{auto}&required_margin=10")
-      == (1, 1)
+      == Work { searches: 1, sweeps: 1 }
     _ = put_amplifier("U3", samples.amplifier())
-    expect work_for("/pairs/X16/U3?{auto}&required_margin=10") == (1, 1)
+    expect work_for("/pairs/X16/U3?{auto}&required_margin=10") == Work { searches: 1, sweeps: 1 }
   })
 }

@@ -5,8 +5,7 @@ import server/http { Anyone, NoLimit, Request, Response }
 import server/rules
 import server/verbs { Verbs }
 import ./conditions
-import ./datasheets { Amplifier, Crystal, PartNumber }
-import ./refusals { Kind }
+import ./datasheets { Amplifier, Crystal, Kind, PartNumber }
 import ./state { Catalog, Deletions, database }
 
 pub fn add_routes(edit router: http.Router<()>) {

@@ -2,7 +2,8 @@
 import json
 import tasks
 import server/scenarios { Reply, TestClient, anonymous, kill, start }
-import ./datasheets { Amplifier }
+import ./datasheets { Amplifier, Kind }
+import ./engineer { path_of }
 import ./samples
 import ./scenes { with_parts, with_server }
 
@@ -88,7 +89,6 @@ test "a write with an unreadable condition is refused, and a date is no conditio
 
 // The rest compares the server with a plain model of one part, written from RFC 9110, section 13.
 
-type Kind = crystals | amplifiers
 type Values = these | those
 type Action = put(Values) | delete | get
 
@@ -112,8 +112,8 @@ fn with_condition(client: TestClient, header: Str, condition: Condition) -> Test
 
 fn body(kind: Kind, values: Values) -> Text {
   match kind {
-    :crystals => json.encode(samples.crystal_with_resistance(40 + Int(values)))
-    :amplifiers => json.encode(samples.amplifier_with_swing(600 + Int(values)))
+    :crystal => json.encode(samples.crystal_with_resistance(40 + Int(values)))
+    :amplifier => json.encode(samples.amplifier_with_swing(600 + Int(values)))
   }
 }
 
@@ -124,7 +124,7 @@ fn Call.send(self, kind: Kind, part: Str) -> Int {
     @if_none_match,
   )
 
-  path = "/{kind.name}/{part}"
+  path = path_of(kind, part)
   match @action {
     :put(values) => client.put(path, body(kind, values)).status()
     :delete => client.delete(path).status()
@@ -209,7 +209,7 @@ test "each form of both headers means what HTTP says, whatever has become of the
         var model = part_of_age(kind, part, age)
         call = Call { action, if_match, if_none_match }
         expect (call, call.send(kind, part)) == (call, model.answer(call))
-        expect model.is_shown_by(kind, anonymous().get("/{kind.name}/{part}"))
+        expect model.is_shown_by(kind, anonymous().get(path_of(kind, part)))
       }
     }
   })
@@ -219,7 +219,7 @@ fn expect_one_at_a_time(kind: Kind, age: Age, calls: [Call; 3]) {
   with_server(() => {
     before = part_of_age(kind, "P", age)
     statuses = simulate(only: [], () => tasks.map(calls, call => call.send(kind, "P")))
-    sheet = anonymous().get("/{kind.name}/P")
+    sheet = anonymous().get(path_of(kind, "P"))
     expect [[0, 1, 2], [0, 2, 1], [1, 0, 2], [1, 2, 0], [2, 0, 1], [2, 1, 0]].any(order => {
       var model = copy before
       for i in order {

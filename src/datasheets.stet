@@ -2,6 +2,8 @@
 // ranges are far wider than any real part needs, and keep the results within an Int.
 import json { Json }
 
+pub type Kind = crystal | amplifier
+
 // A part number goes into paths and file names as it is, so it has only characters that are safe
 // in both.
 pub type PartNumber = Text where is_part_number(it)

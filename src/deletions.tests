@@ -3,7 +3,7 @@ import tasks
 import server/scenarios { anonymous, checkpoint, kill, power_loss, set_disk_fault, start }
 import ./engineer { expect_report, parts_in, put_amplifier, put_crystal }
 import ./samples
-import ./scenes { with_parts }
+import ./scenes { Work, with_parts, work_since }
 
 with scenarios
 
@@ -136,7 +136,7 @@ test "a deletion leaves other pairs their sweeps and searches" {
 
     since = checkpoint()
     expect anonymous().get(path).body == before
-    expect not since.was_logged("sweeping") and not since.was_logged("choosing")
+    expect work_since(since) == Work {}
   })
 }
 

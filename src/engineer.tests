@@ -1,7 +1,9 @@
 // What an engineer does and reads, for the tests that run the server.
 import json
 import server/scenarios { Reply, anonymous }
-import ./datasheets { Amplifier, Crystal }
+import ./datasheets { Amplifier, Crystal, Kind }
+
+pub fn path_of(kind: Kind, part: Str) -> Text { "/{kind.name}s/{part}" }
 
 pub fn put_crystal(part: Str, values: Crystal) -> Reply {
   anonymous().put("/crystals/{part}", json.encode(values))

@@ -4,11 +4,11 @@ import tasks
 import server/access_test { Customer }
 import server/request_search
 import server/scenarios {
-  Checkpoint, Reply, anonymous, checkpoint, day, power_loss, set_disk_fault, start, wait,
+  Reply, anonymous, checkpoint, day, power_loss, set_disk_fault, start, wait,
 }
 import ./engineer { put_amplifier, put_crystal, rows_of }
 import ./samples
-import ./scenes { with_pair, with_server }
+import ./scenes { with_pair, with_server, work_since }
 
 with scenarios
 
@@ -145,10 +145,6 @@ test "the error for an unknown part gives its whole part number, on every route"
   })
 }
 
-fn sweeps_since(since: Checkpoint) -> Int {
-  since.log_lines().count(line => line.contains("sweeping"))
-}
-
 test "a pair is swept once, however often and whenever it's asked for" {
   with_pair(() => {
     since = checkpoint()
@@ -158,7 +154,7 @@ test "a pair is swept once, however often and whenever it's asked for" {
     _ = put_crystal("X17", samples.crystal())
     wait(day * 400, jumps: 2)
     expect anonymous().get("/pairs/X16/U1?required_margin=30").json_at("passes") == "false"
-    expect sweeps_since(since) == 1
+    expect work_since(since).sweeps == 1
   })
 }
 
@@ -170,7 +166,7 @@ test "requests that arrive together get the same answer, which is then kept" {
     since = checkpoint()
     second = tasks.map_index(3, _ => anonymous().get("/pairs/X16/U1"))
     expect (first + second).all(reply => reply.int_at("drive_uw") == 8)
-    expect sweeps_since(since) == 0
+    expect work_since(since).sweeps == 0
   }))
 }
 
@@ -186,7 +182,7 @@ test "a revision to either datasheet ends the sweeps of its own pairs, and no ot
     revised = anonymous().get("/pairs/X16/U1")
     expect revised.int_at("crystal_revision") == 2 and revised.json_at("margin") == "2.81"
     expect anonymous().get("/pairs/X17/U1").json_at("passes") == "true"
-    expect sweeps_since(since) == 1
+    expect work_since(since).sweeps == 1
 
     _ = put_amplifier("U1", samples.amplifier_with_swing(3_000))
     overdriven = anonymous().get("/pairs/X17/U1")
@@ -294,7 +290,7 @@ test "a sheet has each point of the current sweep, which it shares with the repo
     since = checkpoint()
     _ = anonymous().get("/pairs/X16/U1")
     sheet = anonymous().get("/pairs/X16/U1/sweep.csv")
-    expect sweeps_since(since) == 1
+    expect work_since(since).sweeps == 1
     expect sheet.header("content-type") == "text/csv; charset=utf-8"
     expect sheet.header("cache-control").contains("no-store")
 

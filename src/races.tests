@@ -3,6 +3,7 @@ import json
 import tasks
 import server/cached
 import server/scenarios { Reply, anonymous, wait }
+import ./datasheets { Kind }
 import ./engineer { put_amplifier, put_crystal, rows_of }
 import ./main
 import ./samples
@@ -39,11 +40,9 @@ const paths: List<Text> = [
   "/compare?crystal=X16&amplifier=U1",
 ]
 
-type Part = crystal | amplifier
-
 // Each step gives X16 or U1 values that change its figures.
-fn revise(part: Part, step: Int) {
-  reply = match part {
+fn revise(kind: Kind, step: Int) {
+  reply = match kind {
     :crystal => put_crystal("X16", samples.crystal_with_resistance(400 + step))
     :amplifier => put_amplifier("U1", samples.amplifier_with_swing(3_000 + 100 * step))
   }
@@ -52,12 +51,12 @@ fn revise(part: Part, step: Int) {
 }
 
 // Returns the reply to a request that's overtaken by a revision in each of its first few tries.
-fn get_despite(path: Str, part: Part, revisions: Int) -> Reply {
+fn get_despite(path: Str, kind: Kind, revisions: Int) -> Reply {
   (reply, _) = tasks.all(
     () => anonymous().get(path),
     () => for step in 0..revisions {
       wait(if step == 0 { 500ms } else { 1s })
-      revise(part, step)
+      revise(kind, step)
     },
   )
 
@@ -70,7 +69,7 @@ test "a request that revisions overtake is answered from the last of them" {
     is_kept = each(false, true)
     if is_kept { expect anonymous().get(path).status() == 200 }
 
-    reply = get_despite(path, each(Part.all), each(1, 4))
+    reply = get_despite(path, each(Kind.all), each(1, 4))
     expect reply.status() == 200 and reply.body == anonymous().get(path).body
   })
 }
@@ -78,7 +77,7 @@ test "a request that revisions overtake is answered from the last of them" {
 test "a request that's overtaken five times running gets 503, and no figures" {
   path = paths[each(0..paths.size)]
   with_slow_sweeps(() => {
-    reply = get_despite(path, each(Part.all), 5)
+    reply = get_despite(path, each(Kind.all), 5)
     expect reply.status() == 503 and reply.text_at("error") == "being_revised"
     expect reply.header("retry-after") == "1"
     expect anonymous().get(path).status() == 200

@@ -3,8 +3,7 @@
 import error
 import json { Json }
 import server/http { Request, Response }
-
-pub type Kind = crystal | amplifier
+import ./datasheets { Kind }
 
 pub fn unknown_part(kind: Kind, part: Str) -> error.Error {
   error.with_sentence(error.new(404, code: "unknown_{kind}"), `there's no {kind} {part}`, [

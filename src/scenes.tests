@@ -1,5 +1,5 @@
 // The servers that tests start from. Each is the real one, on a simulated network, disk and clock.
-import server/scenarios
+import server/scenarios { Checkpoint }
 import ./engineer { put_amplifier, put_crystal }
 import ./main
 import ./samples
@@ -24,4 +24,15 @@ pub fn with_parts(scenario: fn()) {
     expect put_amplifier("RTC", samples.watch_amplifier()).status() == 201
     scenario()
   })
+}
+
+pub data Work { searches: Int = 0, sweeps: Int = 0 }
+
+// The server logs each search and sweep that it makes, and none that it had kept.
+pub fn work_since(since: Checkpoint) -> Work {
+  lines = since.log_lines()
+  Work {
+    searches: lines.count(line => line.contains("choosing")),
+    sweeps: lines.count(line => line.contains("sweeping")),
+  }
 }
