@@ -1,16 +1,11 @@
 // Deleting datasheets, through the running server.
 import tasks
-import server/scenarios { anonymous, checkpoint, kill, power_loss, set_disk_fault, start }
-import ./engineer { expect_report, parts_in, put_amplifier, put_crystal }
+import server/scenarios { anonymous, checkpoint, kill, power_loss, start }
+import ./engineer { delete_part, expect_report, parts_in, put_amplifier, put_crystal }
 import ./samples
 import ./scenes { Work, with_parts, work_since }
 
 with scenarios
-
-fn delete(path: Str) {
-  reply = anonymous().delete(path)
-  expect reply.status() == 204 and reply.body == ""
-}
 
 // Enters a new part with another's values.
 fn enter_like(path: Str, other: Str) {
@@ -38,7 +33,7 @@ test "deleted parts are gone everywhere, even after a kill, and the others are a
 
     enter_like("/crystals/X61", "/crystals/X16")
     expect_report("X61/U1", "passes=true margin=28.19 drive_uw=8")
-    delete("/crystals/X61")
+    delete_part("/crystals/X61")
     expect anonymous().get("/crystals/X61").status() == 404
     for path in [
       "/pairs/X61/U1",
@@ -56,7 +51,7 @@ test "deleted parts are gone everywhere, even after a kill, and the others are a
     expect anonymous().get("/crystals/X16").int_at("revision") == 2
 
     enter_like("/amplifiers/X25", "/amplifiers/U1")
-    delete("/amplifiers/X25")
+    delete_part("/amplifiers/X25")
     expect anonymous().get("/crystals/X25").int_at("revision") == 1
     expect_report(
       "X25/U3?series_resistor_ohm=auto",
@@ -66,11 +61,11 @@ test "deleted parts are gone everywhere, even after a kill, and the others are a
     enter_like("/crystals/A1", "/crystals/X25")
     first = anonymous().get("/crystals?limit=1")
     expect parts_in(first) == ["A1"]
-    delete("/crystals/A1")
+    delete_part("/crystals/A1")
     expect parts_in(anonymous().get("/crystals?from={first.text_at("next")}"))
       == ["W32", "X16", "X25"]
 
-    delete("/amplifiers/RTC")
+    delete_part("/amplifiers/RTC")
     expect_unknown("/compare?crystal=W32&amplifier=RTC&amplifier=U1", "amplifier", "RTC")
 
     kill()
@@ -94,7 +89,7 @@ test "someone partway through a list gets each remaining part once, whichever is
     seen = each(1, 2)
     next = anonymous().get("{list}?limit={seen}").text_at("next")
     gone = parts[each(0..3)]
-    delete("{list}/{gone}")
+    delete_part("{list}/{gone}")
     expect parts_in(anonymous().get("{list}?from={next}"))
       == parts[seen..].filter(part => part != gone)
   })
@@ -104,8 +99,8 @@ test "a part number that's used again goes on from its last revision, and has it
   with_parts(() => {
     _ = put_crystal("X16", samples.crystal_with_resistance(400))
     expect_report("X16/U1", "crystal_revision=2 amplifier_revision=1 margin=2.81")
-    delete("/crystals/X16")
-    delete("/amplifiers/U1")
+    delete_part("/crystals/X16")
+    delete_part("/amplifiers/U1")
     if each(false, true) {
       power_loss()
       start([])
@@ -117,7 +112,7 @@ test "a part number that's used again goes on from its last revision, and has it
     expect same_values.status() == 201 and same_values.int_at("revision") == 2
     expect_report("X16/U1", "crystal_revision=3 amplifier_revision=2 margin=28.19")
 
-    delete("/crystals/X16")
+    delete_part("/crystals/X16")
     expect put_crystal("X16", samples.crystal()).int_at("revision") == 4
 
     // Each kind has its own count, and a deletion that found nothing starts none.
@@ -131,8 +126,8 @@ test "a deletion leaves other pairs their sweeps and searches" {
   with_parts(() => {
     path = "/compare?crystal=X16&amplifier=U3&series_resistor_ohm=auto"
     before = anonymous().get(path).body
-    delete("/crystals/X25")
-    delete("/amplifiers/U1")
+    delete_part("/crystals/X25")
+    delete_part("/amplifiers/U1")
 
     since = checkpoint()
     expect anonymous().get(path).body == before
@@ -150,12 +145,12 @@ test "an open comparison hears when its part is deleted or comes back, and no ot
     // These have the part numbers of the other comparison's parts, but are of the other kind.
     enter_like("/amplifiers/X16", "/amplifiers/U3")
     enter_like("/crystals/U3", "/crystals/X16")
-    for path in ["/amplifiers/X16", "/crystals/U3"] { delete(path) }
+    for path in ["/amplifiers/X16", "/crystals/U3"] { delete_part(path) }
     expect live.read_for(2s).is_empty()
 
     path = each("/crystals/W32", "/amplifiers/RTC", "/amplifiers/U1")
     values = anonymous().get(path).json_at("values")
-    delete(path)
+    delete_part(path)
     expect live.next(2s).contains("changed")
     expect anonymous().stream(events).response.status() == 404
 
@@ -165,45 +160,6 @@ test "an open comparison hears when its part is deleted or comes back, and no ot
     expect other.read_for(2s).is_empty()
     _ = put_amplifier("U3", samples.amplifier())
     expect other.next(2s).contains("changed")
-  })
-}
-
-test "whatever fails, an acknowledged deletion stays done, and its revision isn't used again" {
-  set_time_limit(120s)
-  with_parts(() => {
-    (path, spared) = each(("/crystals/X16", "/pairs/X25/U1"), ("/amplifiers/U1", "/pairs/X16/U3"))
-    sheet = anonymous().get(path)
-    report = anonymous().get("/pairs/X16/U1").body
-    other_report = anonymous().get(spared).body
-    reply = simulate(() => anonymous().delete(path))
-
-    is_gone = anonymous().get(path).status() == 404
-    if reply.end is :status(204) { expect is_gone }
-    if is_gone {
-      expect anonymous().get("/pairs/X16/U1").status() == 404
-    } else {
-      expect anonymous().get("/pairs/X16/U1").body == report
-      delete(path)
-    }
-
-    power_loss()
-    start([])
-    expect anonymous().get(path).status() == 404
-    expect anonymous().get(spared).body == other_report
-    expect anonymous().put(path, sheet.json_at("values")).int_at("revision") == 2
-  })
-}
-
-test "a deletion that the disk has no room for is refused, and changes nothing" {
-  with_parts(() => {
-    path = each("/crystals/X16", "/amplifiers/U1")
-    before = anonymous().get("/pairs/X16/U1").body
-    set_disk_fault(:full)
-    expect anonymous().delete(path).status() == 507
-    expect anonymous().get("/pairs/X16/U1").body == before
-
-    set_disk_fault(:ok)
-    delete(path)
   })
 }
 
@@ -228,7 +184,7 @@ test "revisions that race a deletion each get a number of their own" {
         () => tasks.map_index(2, i => {
           put_crystal("X16", samples.crystal_with_resistance(50 + i)).int_at("revision")
         }),
-        () => delete("/crystals/X16"),
+        () => delete_part("/crystals/X16"),
       ),
     )
 

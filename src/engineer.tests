@@ -44,3 +44,8 @@ pub fn expect_report(path: Str, fields: Str) {
       .join(" ")
     == fields
 }
+
+pub fn delete_part(path: Str) {
+  reply = anonymous().delete(path)
+  expect reply.status() == 204 and reply.body == ""
+}

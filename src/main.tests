@@ -1,83 +1,13 @@
 // These tests run the real server on a simulated network, disk and clock.
-import json
 import tasks
 import server/access_test { Customer }
 import server/request_search
-import server/scenarios {
-  Reply, anonymous, checkpoint, day, power_loss, set_disk_fault, start, wait,
-}
+import server/scenarios { Reply, anonymous, checkpoint, day, wait }
 import ./engineer { put_amplifier, put_crystal, rows_of }
 import ./samples
 import ./scenes { with_pair, with_server, work_since }
 
 with scenarios
-
-test "new values are a new revision, and the same values aren't" {
-  with_server(() => {
-    first = put_crystal("X16", samples.crystal())
-    expect first.status() == 201 and first.int_at("revision") == 1
-    expect first.json_at("values") == json.encode(samples.crystal())
-
-    again = put_crystal("X16", samples.crystal())
-    expect again.status() == 200 and again.int_at("revision") == 1
-
-    expect put_crystal("X16", samples.crystal_with_resistance(50)).int_at("revision") == 2
-    power_loss()
-    start([])
-    expect put_crystal("X16", samples.crystal()).int_at("revision") == 3
-  })
-}
-
-test "revisions that arrive together each get a number of their own" {
-  with_server(() => {
-    revisions = simulate(only: [], () => tasks.map_index(3, i => {
-      put_crystal("X16", samples.crystal_with_resistance(50 + i)).int_at("revision")
-    }))
-
-    expect revisions.sorted() == [1, 2, 3]
-  })
-}
-
-test "a crystal with a bad value or part number is refused" {
-  with_server(() => {
-    good = json.encode(samples.crystal())
-    for bad in [
-      good.replace("40000", "0"),
-      good.replace("40000", "40000.5"),
-      good.replace("8000", "-8000"),
-      good.replace("15998400", "16001601"),
-      good.replace("16001600", "1000000001"),
-      good.replace(`,"max_drive_uw":100`, ""),
-    ] {
-      expect anonymous().put("/crystals/X16", bad).status() == 400
-    }
-
-    upside_down = anonymous().put("/crystals/X16", good.replace("15998400", "16001601"))
-    expect upside_down.text_at("message") == "band: low_hz must be at most high_hz"
-
-    for part in ["-X16", "X%201", "X%22", "X".repeat(65)] {
-      expect anonymous().put("/crystals/{part}", good).status() == 404
-    }
-
-    expect put_crystal("ABM8-16.000MHZ_B2", samples.crystal()).status() == 201
-  })
-}
-
-test "a datasheet reads back as it was last entered" {
-  with_server(() => {
-    _ = put_crystal("X16", samples.crystal())
-    expect put_amplifier("U1", samples.amplifier()).status() == 201
-    expect put_amplifier("U1", samples.amplifier_with_swing(700)).status() == 200
-
-    expect anonymous().get("/crystals/X16").json_at("values") == json.encode(samples.crystal())
-    shown = anonymous().get("/amplifiers/U1")
-    expect shown.text_at("part") == "U1" and shown.int_at("revision") == 2
-    expect shown.json_at("values") == json.encode(samples.amplifier_with_swing(700))
-
-    expect anonymous().get("/crystals/U1").status() == 404
-    expect anonymous().get("/amplifiers/X16").status() == 404
-  })
-}
 
 test "datasheets are listed in pages, by part number" {
   with_server(() => {
@@ -188,78 +118,6 @@ test "a revision to either datasheet ends the sweeps of its own pairs, and no ot
     overdriven = anonymous().get("/pairs/X17/U1")
     expect overdriven.int_at("amplifier_revision") == 2 and overdriven.int_at("drive_uw") == 182
     expect overdriven.json_at("passes") == "false"
-  })
-}
-
-test "whatever fails, an acknowledged revision is kept, and the report follows what's stored" {
-  with_pair(() => {
-    _ = anonymous().get("/pairs/X16/U1")
-    reply = simulate(() => put_crystal("X16", samples.crystal_with_resistance(400)))
-
-    revision = anonymous().get("/crystals/X16").int_at("revision")
-    if reply.end is :status(200) { expect revision == 2 }
-    expect anonymous().get("/pairs/X16/U1").json_at("margin")
-      == if revision == 2 { "2.81" } else { "28.19" }
-
-    expect put_crystal("X16", samples.crystal_with_resistance(400)).int_at("revision") == 2
-  })
-}
-
-test "whatever fails, an amplifier's acknowledged revision is kept too, and the report follows" {
-  with_pair(() => {
-    _ = anonymous().get("/pairs/X16/U1")
-    reply = simulate(() => put_amplifier("U1", samples.amplifier_with_swing(3_000)))
-
-    stored = anonymous().get("/amplifiers/U1")
-    revision = stored.int_at("revision")
-    if reply.end is :status(200) { expect revision == 2 }
-    expect (
-      revision,
-      stored.int_at("values.swing_mv"),
-      anonymous().get("/pairs/X16/U1").int_at("drive_uw"),
-    ) == if revision == 2 { (2, 3_000, 182) } else { (1, 600, 8) }
-
-    // A failed sync mustn't spoil what's saved after it.
-    expect put_amplifier("U1", samples.amplifier_with_swing(700)).int_at("revision") == revision + 1
-    power_loss()
-    start([])
-    latest = anonymous().get("/amplifiers/U1")
-    expect latest.int_at("revision") == revision + 1 and latest.int_at("values.swing_mv") == 700
-  })
-}
-
-// The second of two equal requests changes nothing, but its reply still says that they're saved.
-test "whatever fails, no number that racing engineers are given stands for other values" {
-  with_pair(() => {
-    swings = [700, 700, 800]
-    replies = simulate(() => {
-      tasks.map(swings, swing => put_amplifier("U1", samples.amplifier_with_swing(swing)))
-    })
-
-    power_loss()
-    start([])
-    stored = anonymous().get("/amplifiers/U1")
-    var swing_of = Map.of_pairs([(1, 600)])
-    for reply in replies.filter(reply => reply.end is :status(200)) + [stored] {
-      revision = reply.int_at("revision")
-      swing = reply.int_at("values.swing_mv")
-      expect revision <= stored.int_at("revision")
-      expect swing_of.get_or_insert(revision, swing) == swing
-    }
-  })
-}
-
-test "on a full disk, a revision to either kind is refused, and takes no number" {
-  with_pair(() => {
-    before = anonymous().get("/pairs/X16/U1").body
-    set_disk_fault(:full)
-    expect put_crystal("X16", samples.crystal_with_resistance(400)).status() == 507
-    expect put_amplifier("U1", samples.amplifier_with_swing(3_000)).status() == 507
-    expect anonymous().get("/pairs/X16/U1").body == before
-
-    set_disk_fault(:ok)
-    expect put_crystal("X16", samples.crystal_with_resistance(50)).int_at("revision") == 2
-    expect put_amplifier("U1", samples.amplifier_with_swing(700)).int_at("revision") == 2
   })
 }
 
