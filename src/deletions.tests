@@ -1,25 +1,13 @@
 // Deleting datasheets, through the running server.
 import tasks
-import server/scenarios { anonymous, checkpoint, kill, power_loss, start }
-import ./engineer { delete_part, expect_report, parts_in, put_amplifier, put_crystal }
+import server/scenarios { anonymous, checkpoint, power_loss, start }
+import ./engineer {
+  delete_part, enter_like, expect_parts, expect_report, put_amplifier, put_crystal,
+}
 import ./samples
 import ./scenes { Work, with_parts, work_since }
 
 with scenarios
-
-// Enters a new part with another's values.
-fn enter_like(path: Str, other: Str) {
-  expect anonymous().put(path, anonymous().get(other).json_at("values")).status() == 201
-}
-
-// Checks both lists, and the first page.
-fn expect_parts(crystals: [Text], amplifiers: [Text]) {
-  expect parts_in(anonymous().get("/crystals")) == crystals
-  expect parts_in(anonymous().get("/amplifiers")) == amplifiers
-  offered =
-    anonymous().get("/").body.split_text("<option>").list()[1..].map(rest => Text(rest.cut('<').0))
-  expect offered == crystals + amplifiers
-}
 
 fn expect_unknown(path: Str, kind: Str, part: Str) {
   reply = anonymous().get(path)
@@ -27,29 +15,40 @@ fn expect_unknown(path: Str, kind: Str, part: Str) {
   expect reply.text_at("message").contains(part)
 }
 
-test "deleted parts are gone everywhere, even after a kill, and the others are as they were" {
+test "a deleted part gets 404 on every route that names it" {
   with_parts(() => {
-    _ = put_crystal("X16", samples.crystal_with_maximum(150))
-
-    enter_like("/crystals/X61", "/crystals/X16")
-    expect_report("X61/U1", "passes=true margin=28.19 drive_uw=8")
-    delete_part("/crystals/X61")
-    expect anonymous().get("/crystals/X61").status() == 404
+    expect_report("X16/U1", "passes=true margin=28.19 drive_uw=8")
+    delete_part("/crystals/X16")
+    expect anonymous().get("/crystals/X16").status() == 404
     for path in [
-      "/pairs/X61/U1",
-      "/pairs/X61/U1/sweep.csv",
-      "/compare?crystal=X16&crystal=X61&amplifier=U1",
+      "/pairs/X16/U1",
+      "/pairs/X16/U1/sweep.csv",
+      "/compare?crystal=X25&crystal=X16&amplifier=U1",
     ] {
-      expect_unknown(path, "crystal", "X61")
+      expect_unknown(path, "crystal", "X16")
     }
 
+    delete_part("/amplifiers/RTC")
+    expect_unknown("/compare?crystal=W32&amplifier=RTC&amplifier=U1", "amplifier", "RTC")
+  })
+}
+
+test "deleting a part that's gone, misspelled or of the other kind gets 404, and changes nothing" {
+  with_parts(() => {
+    _ = put_crystal("X16", samples.crystal_with_maximum(150))
+    enter_like("/crystals/X61", "/crystals/X16")
+    delete_part("/crystals/X61")
     for path in ["/crystals/X61", "/crystals/x16", "/amplifiers/X16"] {
       expect anonymous().delete(path).status() == 404
     }
 
     expect_parts(["W32", "X16", "X25"], ["RTC", "U1", "U3"])
     expect anonymous().get("/crystals/X16").int_at("revision") == 2
+  })
+}
 
+test "deleting an amplifier leaves the crystal that has the same part number" {
+  with_parts(() => {
     enter_like("/amplifiers/X25", "/amplifiers/U1")
     delete_part("/amplifiers/X25")
     expect anonymous().get("/crystals/X25").int_at("revision") == 1
@@ -57,41 +56,6 @@ test "deleted parts are gone everywhere, even after a kill, and the others are a
       "X25/U3?series_resistor_ohm=auto",
       "passes=true series_resistor_ohm=2700 margin=5.57 drive_uw=195",
     )
-
-    enter_like("/crystals/A1", "/crystals/X25")
-    first = anonymous().get("/crystals?limit=1")
-    expect parts_in(first) == ["A1"]
-    delete_part("/crystals/A1")
-    expect parts_in(anonymous().get("/crystals?from={first.text_at("next")}"))
-      == ["W32", "X16", "X25"]
-
-    delete_part("/amplifiers/RTC")
-    expect_unknown("/compare?crystal=W32&amplifier=RTC&amplifier=U1", "amplifier", "RTC")
-
-    kill()
-    start([])
-    for path in ["/crystals/X61", "/crystals/A1", "/amplifiers/RTC", "/amplifiers/X25"] {
-      expect anonymous().get(path).status() == 404
-    }
-
-    expect_parts(["W32", "X16", "X25"], ["U1", "U3"])
-    expect_report(
-      "X16/U3?series_resistor_ohm=auto",
-      "passes=true series_resistor_ohm=2400 margin=44.59 drive_uw=149",
-    )
-  })
-}
-
-test "someone partway through a list gets each remaining part once, whichever is deleted" {
-  with_parts(() => {
-    list = each("/crystals", "/amplifiers")
-    parts = parts_in(anonymous().get(list))
-    seen = each(1, 2)
-    next = anonymous().get("{list}?limit={seen}").text_at("next")
-    gone = parts[each(0..3)]
-    delete_part("{list}/{gone}")
-    expect parts_in(anonymous().get("{list}?from={next}"))
-      == parts[seen..].filter(part => part != gone)
   })
 }
 

@@ -1,7 +1,9 @@
 // Revisions and deletions under crashes, power losses, disk faults and lost replies.
 import tasks
-import server/scenarios { anonymous, power_loss, set_disk_fault, start }
-import ./engineer { delete_part, put_amplifier, put_crystal }
+import server/scenarios { anonymous, kill, power_loss, set_disk_fault, start }
+import ./engineer {
+  delete_part, enter_like, expect_parts, expect_report, put_amplifier, put_crystal,
+}
 import ./samples
 import ./scenes { with_pair, with_parts }
 
@@ -62,6 +64,26 @@ test "whatever fails, no number that racing engineers are given stands for other
       expect revision <= stored.int_at("revision")
       expect swing_of.get_or_insert(revision, swing) == swing
     }
+  })
+}
+
+test "after a kill, deleted parts are still gone, and the others are as they were" {
+  with_parts(() => {
+    _ = put_crystal("X16", samples.crystal_with_maximum(150))
+    enter_like("/crystals/X61", "/crystals/X16")
+    enter_like("/crystals/A1", "/crystals/X25")
+    enter_like("/amplifiers/X25", "/amplifiers/U1")
+    deleted = ["/crystals/X61", "/crystals/A1", "/amplifiers/RTC", "/amplifiers/X25"]
+    for path in deleted { delete_part(path) }
+
+    kill()
+    start([])
+    for path in deleted { expect anonymous().get(path).status() == 404 }
+    expect_parts(["W32", "X16", "X25"], ["U1", "U3"])
+    expect_report(
+      "X16/U3?series_resistor_ohm=auto",
+      "passes=true series_resistor_ohm=2400 margin=44.59 drive_uw=149",
+    )
   })
 }
 

@@ -49,3 +49,17 @@ pub fn delete_part(path: Str) {
   reply = anonymous().delete(path)
   expect reply.status() == 204 and reply.body == ""
 }
+
+// Enters a new part with another's values.
+pub fn enter_like(path: Str, other: Str) {
+  expect anonymous().put(path, anonymous().get(other).json_at("values")).status() == 201
+}
+
+// Checks both lists, and the first page.
+pub fn expect_parts(crystals: [Text], amplifiers: [Text]) {
+  expect parts_in(anonymous().get("/crystals")) == crystals
+  expect parts_in(anonymous().get("/amplifiers")) == amplifiers
+  offered =
+    anonymous().get("/").body.split_text("<option>").list()[1..].map(rest => Text(rest.cut('<').0))
+  expect offered == crystals + amplifiers
+}

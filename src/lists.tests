@@ -1,10 +1,35 @@
 // Going through a list of datasheets in pages, on the running server.
 import server/scenarios { Reply, anonymous, kill, start }
-import ./engineer { parts_in, put_amplifier, put_crystal }
+import ./engineer { delete_part, parts_in, put_amplifier, put_crystal }
 import ./samples
 import ./scenes { with_parts, with_server }
 
 with scenarios
+
+test "datasheets are listed in pages, by part number" {
+  with_server(() => {
+    for part in ["X18", "X16", "X17"] { _ = put_crystal(part, samples.crystal()) }
+    expect anonymous().get("/amplifiers").int_at("items.size") == 0
+
+    first = anonymous().get("/crystals?limit=2")
+    expect first.int_at("items.size") == 2 and first.text_at("items.1.part") == "X17"
+    second = anonymous().get("/crystals?limit=2&from={first.text_at("next")}")
+    expect second.text_at("items.0.part") == "X18" and second.json_at("next") == "null"
+  })
+}
+
+test "someone partway through a list gets each remaining part once, whichever is deleted" {
+  with_parts(() => {
+    list = each("/crystals", "/amplifiers")
+    listed = parts_in(anonymous().get(list))
+    seen = each(1, 2)
+    next = anonymous().get("{list}?limit={seen}").text_at("next")
+    gone = listed[each(0..3)]
+    delete_part("{list}/{gone}")
+    expect parts_in(anonymous().get("{list}?from={next}"))
+      == listed[seen..].filter(part => part != gone)
+  })
+}
 
 fn is_refused(reply: Reply) -> Bool { reply.status() == 400 and reply.text_at("field") == "from" }
 
@@ -15,13 +40,13 @@ test "a list refuses a from that isn't its own next, which outlasts its part and
       expect anonymous().get("{list}?from=").body == anonymous().get(list).body
     }
 
-    expect anonymous().delete("/crystals/W32").status() == 204
+    delete_part("/crystals/W32")
     first = anonymous().get("/crystals?limit=1")
     expect parts_in(first) == ["X16"]
     next = first.text_at("next")
     expect is_refused(anonymous().get("/amplifiers?from={next}"))
 
-    expect anonymous().delete("/crystals/X16").status() == 204
+    delete_part("/crystals/X16")
     kill()
     start([])
     expect parts_in(anonymous().get("/crystals?from={next}")) == ["X25"]
@@ -32,9 +57,7 @@ test "a next still works once its part and all that followed it are deleted" {
   with_parts(() => {
     list = each("/crystals", "/amplifiers")
     next = anonymous().get("{list}?limit=1").text_at("next")
-    for part in parts_in(anonymous().get(list)) {
-      expect anonymous().delete("{list}/{part}").status() == 204
-    }
+    for part in parts_in(anonymous().get(list)) { delete_part("{list}/{part}") }
 
     expect anonymous().get("{list}?from={next}").body == `{"items":[],"next":null}`
   })
@@ -88,7 +111,10 @@ test "a list takes no part number, damaged next or next of the other list as its
   })
 }
 
-test "nor any other text, by itself or after the start of a next" (text: Text, kept: u8) {
+test "a list takes no other text as its from, alone or after the start of a next" (
+  text: Text,
+  kept: u8,
+) {
   set_time_limit(120s)
   list = each("/crystals", "/amplifiers")
   with_both_lists(() => {

@@ -9,18 +9,6 @@ import ./scenes { with_pair, with_server, work_since }
 
 with scenarios
 
-test "datasheets are listed in pages, by part number" {
-  with_server(() => {
-    for part in ["X18", "X16", "X17"] { _ = put_crystal(part, samples.crystal()) }
-    expect anonymous().get("/amplifiers").int_at("items.size") == 0
-
-    first = anonymous().get("/crystals?limit=2")
-    expect first.int_at("items.size") == 2 and first.text_at("items.1.part") == "X17"
-    second = anonymous().get("/crystals?limit=2&from={first.text_at("next")}")
-    expect second.text_at("items.0.part") == "X18" and second.json_at("next") == "null"
-  })
-}
-
 test "a pair's report has its revisions, its verdict and the capacitors to fit" {
   with_pair(() => {
     report = anonymous().get("/pairs/X16/U1")
