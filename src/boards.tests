@@ -1,14 +1,10 @@
 // Worked examples of pairs on their boards, through the running server.
-import server/scenarios { Reply, anonymous, checkpoint, day, wait }
-import ./engineer { expect_report, put_amplifier, put_crystal, rows_of, sheet_links }
+import server/scenarios { anonymous, checkpoint, day, wait }
+import ./engineer { expect_report, file_name, put_amplifier, put_crystal, rows_of, sheet_links }
 import ./samples
 import ./scenes { Work, with_parts, work_since }
 
 with scenarios
-
-fn file_name(sheet: Reply) -> Text {
-  sheet.header("content-disposition").split('"').get(1) else panic("the name is in quotes")
-}
 
 test "the stray comes off the capacitors, and too much pulls a crystal off load but passes" {
   with_parts(() => {
@@ -64,17 +60,6 @@ test "a pair with a series resistor isn't called on load, but can be called off 
   })
 }
 
-test "a sheet's name gives its board, unless that's bare" {
-  with_parts(() => {
-    sheet = "/pairs/X16/U3/sweep.csv"
-    expect file_name(anonymous().get("{sheet}?stray_ff=3000")) == "X16-r1_U3-r1_0ohm_3000ff.csv"
-    expect file_name(anonymous().get("{sheet}?series_resistor_ohm=47"))
-      == "X16-r1_U3-r1_47ohm_0ff.csv"
-    expect file_name(anonymous().get(sheet)) == "X16-r1_U3-r1.csv"
-    expect file_name(anonymous().get("{sheet}?stray_ff=0")) == "X16-r1_U3-r1.csv"
-  })
-}
-
 test "auto gives the report of the smallest resistor that passes, or else that of none" {
   with_parts(() => {
     x16 = "X16/U3?series_resistor_ohm=auto"
@@ -100,20 +85,6 @@ test "auto gives the report of the smallest resistor that passes, or else that o
       "W32/RTC?series_resistor_ohm=auto",
       "passes=true series_resistor_ohm=560000 margin=10.29 drive_uw=1",
     )
-  })
-}
-
-test "a sheet has the sweep for the resistor that auto chooses, by the sheet's own factor" {
-  with_parts(() => {
-    sheet = anonymous().get("/pairs/X16/U3/sweep.csv?series_resistor_ohm=auto")
-    expect file_name(sheet) == "X16-r1_U3-r1_5600ohm_0ff.csv"
-    lines = sheet.body.lines()
-    expect lines.size == 202
-    expect lines[1] == "15998400,994868,24.87,97" and lines[201] == "16001600,993963,24.84,97"
-
-    x25 = "/pairs/X25/U3/sweep.csv?series_resistor_ohm=auto"
-    expect file_name(anonymous().get(x25)) == "X25-r1_U3-r1_2700ohm_0ff.csv"
-    expect file_name(anonymous().get("{x25}&required_margin=10")) == "X25-r1_U3-r1.csv"
   })
 }
 

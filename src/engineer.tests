@@ -63,3 +63,7 @@ pub fn expect_parts(crystals: [Text], amplifiers: [Text]) {
     anonymous().get("/").body.split_text("<option>").list()[1..].map(rest => Text(rest.cut('<').0))
   expect offered == crystals + amplifiers
 }
+
+pub fn file_name(sheet: Reply) -> Text {
+  sheet.header("content-disposition").split('"').get(1) else panic("the name is in quotes")
+}

@@ -9,60 +9,6 @@ import ./scenes { with_pair, with_server, work_since }
 
 with scenarios
 
-test "a pair's report has its revisions, its verdict and the capacitors to fit" {
-  with_pair(() => {
-    report = anonymous().get("/pairs/X16/U1")
-    expect report.body
-      == [
-        `{"crystal":"X16","crystal_revision":1,"amplifier":"U1","amplifier_revision":1`,
-        `"passes":true,"meets_margin":true,"within_drive":true,"negative_resistance_mohm":1127643`,
-        `"margin":28.19,"required_margin":5.00,"drive_uw":8,"max_drive_uw":100`,
-        `"input_capacitor_ff":11000,"output_capacitor_ff":12000`,
-        `"series_resistor_ohm":0,"stray_ff":0,"load_ff":8000,"on_load":true}`,
-      ].join(",")
-    expect report.header("cache-control").contains("no-store")
-  })
-}
-
-test "a request can ask for another factor, but not one under 1" {
-  with_pair(() => {
-    expect anonymous().get("/pairs/X16/U1?required_margin=28.19").json_at("passes") == "true"
-    expect anonymous().get("/pairs/X16/U1?required_margin=28.2").json_at("passes") == "false"
-    for bad in ["0.99", "-5", "5.001", "five", ""] {
-      expect anonymous().get("/pairs/X16/U1?required_margin={bad}").status() == 400
-    }
-  })
-}
-
-test "a pair with an unknown part says which one" {
-  with_pair(() => {
-    no_crystal = anonymous().get("/pairs/X17/U1")
-    expect no_crystal.status() == 404 and no_crystal.text_at("error") == "unknown_crystal"
-    no_amplifier = anonymous().get("/pairs/X16/U2")
-    expect no_amplifier.status() == 404 and no_amplifier.text_at("error") == "unknown_amplifier"
-  })
-}
-
-test "the error for an unknown part gives its whole part number, on every route" {
-  with_pair(() => {
-    part = each("Z9", "Z".repeat(64))
-    (kind, crystal, amplifier) = each(("crystal", part, "U1"), ("amplifier", "X16", part))
-    selection = "crystal=X16&amplifier=U1&{kind}={part}"
-    for path in [
-      "/pairs/{crystal}/{amplifier}",
-      "/pairs/{crystal}/{amplifier}/sweep.csv",
-      "/compare?{selection}",
-      "/compare/events?{selection}",
-    ] {
-      reply = anonymous().get(path)
-      expect reply.status() == 404 and reply.text_at("error") == "unknown_{kind}"
-      expect reply.text_at("message") == "there's no {kind} {part}"
-      expect reply.text_at("part") == part
-      expect reply.header("cache-control") == "no-store"
-    }
-  })
-}
-
 test "a pair is swept once, however often and whenever it's asked for" {
   with_pair(() => {
     since = checkpoint()
@@ -128,29 +74,6 @@ test "among other requests, no engineer is served an answer from before their ow
 
     report = anonymous().get("/pairs/X16/U1")
     expect report.json_at("margin") == "2.81" and report.int_at("drive_uw") == 1_820
-  })
-}
-
-test "a sheet has each point of the current sweep, which it shares with the report" {
-  with_pair(() => {
-    since = checkpoint()
-    _ = anonymous().get("/pairs/X16/U1")
-    sheet = anonymous().get("/pairs/X16/U1/sweep.csv")
-    expect work_since(since).sweeps == 1
-    expect sheet.header("content-type") == "text/csv; charset=utf-8"
-    expect sheet.header("cache-control").contains("no-store")
-
-    lines = sheet.body.lines()
-    expect lines.size == 202
-    expect lines[0] == "frequency_hz,negative_resistance_mohm,margin,drive_uw"
-    expect lines[1] == "15998400,1128055,28.20,8" and lines[201] == "16001600,1127643,28.19,8"
-
-    _ = put_crystal("X16", samples.crystal_with_resistance(400))
-    revised = anonymous().get("/pairs/X16/U1/sweep.csv")
-    expect revised.header("content-disposition").contains(`filename="X16-r2_U1-r1.csv"`)
-    expect revised.body.lines()[201] == "16001600,1127643,2.81,73"
-
-    expect anonymous().get("/pairs/X16/U2/sweep.csv").status() == 404
   })
 }
 

@@ -1,3 +1,4 @@
+// Reading the query fields, on the running server.
 import server/scenarios { Reply, anonymous }
 import ./scenes { with_pair }
 
@@ -35,7 +36,8 @@ test "a bad, empty or repeated field is refused by name" {
       "series_resistor_ohm=10000001", "series_resistor_ohm=4.7", "series_resistor_ohm=-1",
       "series_resistor_ohm=Auto", "series_resistor_ohm=auto&series_resistor_ohm=auto",
       "series_resistor_ohm=", "series_resistor_ohm=1&series_resistor_ohm=2", "required_margin=0.99",
-      "required_margin=", "required_margin=6&required_margin=6",
+      "required_margin=-5", "required_margin=5.001", "required_margin=five", "required_margin=",
+      "required_margin=6&required_margin=6",
     ] {
       expect_refused(query, query.cut('=').0)
     }
