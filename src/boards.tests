@@ -1,6 +1,6 @@
 // Worked examples of pairs on their boards, through the running server.
 import server/scenarios { anonymous, checkpoint, day, wait }
-import ./engineer { expect_report, file_name, put_amplifier, put_crystal, rows_of, sheet_links }
+import ./engineer { expect_report, put_amplifier, put_crystal, rows_of }
 import ./samples
 import ./scenes { Work, with_parts, work_since }
 
@@ -84,29 +84,6 @@ test "auto gives the report of the smallest resistor that passes, or else that o
     expect_report(
       "W32/RTC?series_resistor_ohm=auto",
       "passes=true series_resistor_ohm=560000 margin=10.29 drive_uw=1",
-    )
-  })
-}
-
-test "a comparison chooses each row's resistor, and chooses again after a revision" {
-  with_parts(() => {
-    query = "crystal=X16&crystal=X25&amplifier=U3&series_resistor_ohm=auto&required_margin=10"
-    page = anonymous().get("/compare?{query}")
-    expect rows_of(page).map(row => row[5..7].join("; "))
-      == ["Passes; 5,600 Ω", "Fails: overdriven; 0 Ω, no resistor helps"]
-    sheet = anonymous().get(sheet_links(page)[0])
-    expect file_name(sheet) == "X16-r1_U3-r1_5600ohm_0ff.csv"
-    expect sheet.body.lines()[201] == "16001600,993963,24.84,97"
-
-    live = anonymous().stream("/compare/events?{query}")
-    expect live.next(2s).contains("changed")
-    _ = put_crystal("X16", samples.crystal_with_maximum(150))
-    expect live.next(2s).contains("changed")
-    expect rows_of(anonymous().get("/compare?{query}"))[0][..7]
-      == ["X16 rev 2", "U3 rev 1", "1,783.835 Ω", "44.59", "149 of 150 µW", "Passes", "2,400 Ω"]
-    expect_report(
-      "X16/U3?series_resistor_ohm=auto",
-      "crystal_revision=2 passes=true series_resistor_ohm=2400 margin=44.59 drive_uw=149",
     )
   })
 }

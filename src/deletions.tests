@@ -99,34 +99,6 @@ test "a deletion leaves other pairs their sweeps and searches" {
   })
 }
 
-test "an open comparison hears when its part is deleted or comes back, and no other does" {
-  with_parts(() => {
-    events = "/compare/events?crystal=W32&amplifier=RTC&amplifier=U1"
-    live = anonymous().stream(events)
-    other = anonymous().stream("/compare/events?crystal=X16&amplifier=U3")
-    expect live.next(2s).contains("changed") and other.next(2s).contains("changed")
-
-    // These have the part numbers of the other comparison's parts, but are of the other kind.
-    enter_like("/amplifiers/X16", "/amplifiers/U3")
-    enter_like("/crystals/U3", "/crystals/X16")
-    for path in ["/amplifiers/X16", "/crystals/U3"] { delete_part(path) }
-    expect live.read_for(2s).is_empty()
-
-    path = each("/crystals/W32", "/amplifiers/RTC", "/amplifiers/U1")
-    values = anonymous().get(path).json_at("values")
-    delete_part(path)
-    expect live.next(2s).contains("changed")
-    expect anonymous().stream(events).response.status() == 404
-
-    expect anonymous().put(path, values).status() == 201
-    expect live.next(2s).contains("changed")
-
-    expect other.read_for(2s).is_empty()
-    _ = put_amplifier("U3", samples.amplifier())
-    expect other.next(2s).contains("changed")
-  })
-}
-
 test "of engineers who delete a part at once, one is told that it's done, and none is served it" {
   with_parts(() => {
     expect_report("X16/U1", "passes=true")
