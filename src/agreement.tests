@@ -280,7 +280,7 @@ test "reports, sheets and comparisons follow any datasheets through their revisi
 
 // Few drawn pairs are near their limits. Over this wide band, a's pairs meet the margin at the
 // bottom and not at the top, and the stronger swing overdrives it only higher up.
-test "they agree on pairs that pass in just part of their band, and on values that come back" {
+test "the routes match the model on pairs that pass in part of their band, and on repeated values" {
   wide = Crystal { ..samples.crystal(), band: Band { low_hz: 8_000_001, high_hz: 48_000_000 } }
   expect_agreement(
     [samples.crystal(), wide],
@@ -295,7 +295,7 @@ test "they agree on pairs that pass in just part of their band, and on values th
   )
 }
 
-test "they agree as parts are deleted, and entered again with the same values or others" {
+test "the routes match the model as parts are deleted, and entered again with old or new values" {
   expect_agreement(
     [samples.crystal(), samples.crystal_with_resistance(50)],
     [samples.amplifier(), samples.strong_amplifier()],

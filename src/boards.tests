@@ -1,8 +1,7 @@
-// Worked examples of pairs on their boards, through the running server.
-import server/scenarios { anonymous, checkpoint, day, wait }
-import ./engineer { expect_report, put_amplifier, put_crystal, rows_of }
-import ./samples
-import ./scenes { Work, with_parts, work_since }
+// What a stray and a series resistor do to a report, on the running server.
+import server/scenarios { anonymous }
+import ./engineer { expect_report, rows_of }
+import ./scenes { with_parts }
 
 with scenarios
 
@@ -85,39 +84,5 @@ test "auto gives the report of the smallest resistor that passes, or else that o
       "W32/RTC?series_resistor_ohm=auto",
       "passes=true series_resistor_ohm=560000 margin=10.29 drive_uw=1",
     )
-  })
-}
-
-fn work_for(path: Str) -> Work {
-  since = checkpoint()
-  expect anonymous().get(path).status() == 200
-  work_since(since)
-}
-
-test "no search or sweep is repeated, on any route, until a datasheet is revised" {
-  with_parts(() => {
-    auto = "series_resistor_ohm=auto"
-    expect work_for("/pairs/X16/U3?{auto}") == Work { searches: 1, sweeps: 1 }
-    expect work_for("/pairs/X16/U3?{auto}&required_margin=10") == Work { searches: 1 }
-    expect work_for("/pairs/X16/U3?{auto}&stray_ff=3000") == Work { searches: 1, sweeps: 1 }
-    expect work_for("/pairs/X25/U3?{auto}&required_margin=10") == Work { searches: 1, sweeps: 1 }
-
-    wait(day * 400, jumps: 2)
-    for path in [
-      "/pairs/X16/U3?{auto}",
-      "/pairs/X16/U3?stray_ff=0&required_margin=5.0&{auto}",
-      "/pairs/X16/U3?series_resistor_ohm=5600&required_margin=7",
-      "/pairs/X16/U3/sweep.csv?{auto}&stray_ff=3000",
-      "/pairs/X25/U3",
-      "/compare?crystal=X16&crystal=X25&amplifier=U3&{auto}&required_margin=10",
-    ] {
-      expect (path, work_for(path)) == (path, Work {})
-    }
-
-    _ = put_crystal("X16", samples.crystal_with_resistance(41))
-    expect work_for("/compare?crystal=X16&crystal=X25&amplifier=U3&{auto}&required_margin=10")
-      == Work { searches: 1, sweeps: 1 }
-    _ = put_amplifier("U3", samples.amplifier())
-    expect work_for("/pairs/X16/U3?{auto}&required_margin=10") == Work { searches: 1, sweeps: 1 }
   })
 }

@@ -181,9 +181,9 @@ test "typical pairs match their networks with resistors of every size" {
   }
 }
 
-// These are the formulas from before there were boards, operation for operation. Leave them as they
-// are, since they pin down every figure that the service has already given.
-fn expect_figures_as_before(crystal: Crystal, amplifier: Amplifier, frequency_hz: Hertz) {
+// These are the formulas with no terms for a resistor or a stray. Leave the order of their
+// operations as it is, since it pins down how every figure on a bare board is rounded.
+fn expect_plain_figures(crystal: Crystal, amplifier: Amplifier, frequency_hz: Hertz) {
   gm = F64(amplifier.transconductance_na_per_v) * 1e-9
   c0 = F64(crystal.shunt_capacitance_ff) * 1e-15
   c1 = F64(max(amplifier.input_capacitance_ff, 2 * crystal.load_capacitance_ff)) * 1e-15
@@ -199,10 +199,10 @@ fn expect_figures_as_before(crystal: Crystal, amplifier: Amplifier, frequency_hz
   expect drive_uw(crystal, amplifier, bare, frequency_hz) == (watts * 1e6).ceil().to_int()
 }
 
-test "on a bare board, any pair has exactly the figures that it had" (
+test "on a bare board, any pair has exactly the figures of the plain formulas" (
   crystal: Crystal,
   amplifier: Amplifier,
   frequency_hz: Hertz,
 ) {
-  expect_figures_as_before(crystal, amplifier, frequency_hz)
+  expect_plain_figures(crystal, amplifier, frequency_hz)
 }

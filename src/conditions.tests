@@ -241,7 +241,7 @@ test "any requests that race end as they would one at a time" (
 }
 
 // Few drawn writes have conditions that all hold until one of them commits.
-test "so do writes that each make the others' conditions false" {
+test "racing writes that make each other's conditions false end as they would one at a time" {
   set_time_limit(120s)
   kind = each(Kind.all)
   if each(true, false) {

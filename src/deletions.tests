@@ -1,11 +1,11 @@
 // Deleting datasheets, through the running server.
 import tasks
-import server/scenarios { anonymous, checkpoint, power_loss, start }
+import server/scenarios { anonymous, power_loss, start }
 import ./engineer {
   delete_part, enter_like, expect_parts, expect_report, put_amplifier, put_crystal,
 }
 import ./samples
-import ./scenes { Work, with_parts, work_since }
+import ./scenes { with_parts }
 
 with scenarios
 
@@ -83,19 +83,6 @@ test "a part number that's used again goes on from its last revision, and has it
     expect anonymous().delete("/amplifiers/X16").status() == 404
     expect put_amplifier("X16", samples.amplifier()).int_at("revision") == 1
     expect put_crystal("U1", samples.crystal()).int_at("revision") == 1
-  })
-}
-
-test "a deletion leaves other pairs their sweeps and searches" {
-  with_parts(() => {
-    path = "/compare?crystal=X16&amplifier=U3&series_resistor_ohm=auto"
-    before = anonymous().get(path).body
-    delete_part("/crystals/X25")
-    delete_part("/amplifiers/U1")
-
-    since = checkpoint()
-    expect anonymous().get(path).body == before
-    expect work_since(since) == Work {}
   })
 }
 

@@ -7,6 +7,7 @@ import ./datasheets { Kind }
 import ./engineer { put_amplifier, put_crystal, rows_of }
 import ./main
 import ./samples
+import ./scenes { with_pair }
 
 with scenarios
 
@@ -178,5 +179,27 @@ test "engineers who ask about one pair on different boards at once each get thei
         ) == figures
       })
     })
+  })
+}
+
+test "among other requests, no engineer is served an answer from before their own revision" {
+  with_pair(() => {
+    _ = simulate(
+      only: [],
+      () => tasks.all(
+        () => {
+          _ = put_crystal("X16", samples.crystal_with_resistance(400))
+          expect anonymous().get("/pairs/X16/U1").json_at("margin") == "2.81"
+        },
+        () => {
+          _ = put_amplifier("U1", samples.amplifier_with_swing(3_000))
+          expect anonymous().get("/pairs/X16/U1").json_at("within_drive") == "false"
+        },
+        () => { expect anonymous().get("/pairs/X16/U1").status() == 200 },
+      ),
+    )
+
+    report = anonymous().get("/pairs/X16/U1")
+    expect report.json_at("margin") == "2.81" and report.int_at("drive_uw") == 1_820
   })
 }

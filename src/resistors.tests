@@ -35,7 +35,7 @@ test "any pair gets the smallest resistor that passes" (
 }
 
 // Few drawn pairs need a resistor and have one that helps.
-test "so does an overdriven pair, however few resistors suit it" {
+test "an overdriven pair gets the smallest resistor that passes, however few suit it" {
   band = each(samples.crystal().band, Band { low_hz: 1_000_000, high_hz: 20_000_000 })
   stray_ff = each(0, 14_000)
   counts = [221, 220, 100, 70, 50, 30, 1].map(max_drive_uw => {

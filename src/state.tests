@@ -58,7 +58,7 @@ test "a deleted crystal goes on from its last revision, which can't be forgotten
   expect rules_allow(before, changed) == (revision == 2)
 }
 
-test "an amplifier follows the same rule" {
+test "an amplifier only changes with its next revision, and is only removed if its last is kept" {
   var before = State {}
   before.amplifiers.put("U1", Datasheet { revision: 2, values: samples.amplifier() })
   revision = each(1..=4)
