@@ -1,13 +1,13 @@
 // The first page, the comparison and its events. test/compare_page.sh tests the page's script.
 import server/scenarios { anonymous, wait }
-import ./datasheets { Datasheet }
+import ./datasheets { Amplifier, Datasheet }
 import ./engineer {
   delete_part, enter_like, expect_report, file_name, put_amplifier, put_crystal, rows_of,
   sheet_links,
 }
 import ./main
 import ./samples
-import ./scenes { with_pair, with_parts }
+import ./scenes { with_pair, with_parts, with_server }
 
 with scenarios
 
@@ -89,6 +89,27 @@ test "a comparison chooses each row's resistor, and chooses again after a revisi
       "X16/U3?series_resistor_ohm=auto",
       "crystal_revision=2 passes=true series_resistor_ohm=2400 margin=44.59 drive_uw=149",
     )
+  })
+}
+
+test "a row's link keeps its resistor after a revision, though auto would now choose another" {
+  with_server(() => {
+    for maximum in [100, 150] { _ = put_crystal("C1", samples.crystal_with_maximum(maximum)) }
+    for swing_mv in [3_300, 3_301, 3_300] {
+      _ = put_amplifier("U3", Amplifier { ..samples.strong_amplifier(), swing_mv })
+    }
+
+    page = anonymous().get("/compare?crystal=C1&amplifier=U3&series_resistor_ohm=auto")
+    expect rows_of(page)[0].has("2,400 Ω")
+    _ = put_crystal("C1", samples.crystal_with_maximum(100))
+
+    linked = anonymous().get(sheet_links(page)[0])
+    expect file_name(linked) == "C1-r3_U3-r3_2400ohm_0ff.csv"
+    expect linked.body.lines()[201] == "16001600,1783835,44.59,149"
+
+    chosen = anonymous().get("/pairs/C1/U3/sweep.csv?series_resistor_ohm=auto")
+    expect file_name(chosen) == "C1-r3_U3-r3_5600ohm_0ff.csv"
+    expect chosen.body.lines()[201] == "16001600,993963,24.84,97"
   })
 }
 

@@ -87,6 +87,39 @@ test "a write with an unreadable condition is refused, and a date is no conditio
   })
 }
 
+test "a 304 has no body, and the same ETag and Cache-Control as the 200" {
+  with_parts(() => {
+    full = anonymous().get("/crystals/X25")
+    unchanged = anonymous().with_header("if-none-match", `"1"`).get("/crystals/X25")
+    expect full.status() == 200 and unchanged.status() == 304 and unchanged.body == ""
+    for reply in [full, unchanged] {
+      expect reply.header("etag") == `"1"` and reply.header("cache-control") == "private"
+    }
+  })
+}
+
+test "a report, a sheet and a comparison ignore conditions" {
+  with_parts(() => {
+    client = each(anonymous().with_header("if-none-match", "*"), if_at(9))
+    for path in ["/pairs/X25/U1", "/pairs/X25/U1/sweep.csv", "/compare?crystal=X25&amplifier=U1"] {
+      reply = client.get(path)
+      expect reply.status() == 200 and reply.header("cache-control") == "no-store"
+    }
+  })
+}
+
+test "a bad value gets 400, whatever the condition" {
+  with_parts(() => {
+    values = json.encode(samples.amplifier()).replace(`"swing_mv":600`, `"swing_mv":20001`)
+    for client in [anonymous(), if_at(9), anonymous().with_header("if-none-match", "*")] {
+      refusal = client.put("/amplifiers/U1", values)
+      expect refusal.status() == 400 and refusal.text_at("field") == "swing_mv"
+    }
+
+    expect anonymous().get("/amplifiers/U1").int_at("revision") == 1
+  })
+}
+
 // The rest compares the server with a plain model of one part, written from RFC 9110, section 13.
 
 type Values = these | those

@@ -1,6 +1,8 @@
-// Revisions and deletions under crashes, power losses, disk faults and lost replies.
+// Revisions and deletions under crashes, power losses, disk faults and lost replies, and in
+// backups.
+import io
 import tasks
-import server/scenarios { anonymous, kill, power_loss, set_disk_fault, start }
+import server/scenarios { anonymous, kill, power_loss, send_sigterm, set_disk_fault, start }
 import ./engineer {
   delete_part, enter_like, expect_parts, expect_report, put_amplifier, put_crystal,
 }
@@ -137,5 +139,27 @@ test "a deletion that the disk has no room for is refused, and changes nothing" 
 
     set_disk_fault(:ok)
     delete_part(path)
+  })
+}
+
+test "a server that's started on a copy of the stopped one's folder has every part and revision" {
+  with_parts(() => {
+    for maximum in [100, 150, 100] { _ = put_crystal("C1", samples.crystal_with_maximum(maximum)) }
+    for maximum in [150, 160, 170] {
+      _ = put_crystal("X16", samples.crystal_with_maximum(maximum))
+    }
+
+    delete_part("/crystals/X16")
+
+    send_sigterm()
+    io.make_folders("backup")
+    for name in io.list_names("data") { io.save("backup/{name}", io.read("data/{name}")) }
+    start(["DATA=backup"])
+
+    expect anonymous().get("/healthz").status() == 200
+    expect anonymous().get("/crystals/X25").int_at("revision") == 1
+    expect anonymous().get("/crystals/C1").int_at("revision") == 3
+    entered = put_crystal("X16", samples.crystal())
+    expect entered.status() == 201 and entered.int_at("revision") == 5
   })
 }

@@ -18,6 +18,32 @@ test "datasheets are listed in pages, by part number" {
   })
 }
 
+test "a page has 50 parts unless it's asked for 1 to 200, and other fields are ignored" {
+  with_server(() => {
+    for part in List.filled_by(200, i => "C{i + 1}") + ["X16", "X25"] {
+      expect put_crystal(part, samples.crystal()).status() == 201
+    }
+
+    delete_part("/crystals/X16")
+    usual = anonymous().get("/crystals")
+    listed = parts_in(usual)
+    expect (listed.size, listed[0], listed[49]) == (50, "C1", "C143")
+    expect usual.text_at("next") == "crystals~C143"
+
+    largest = anonymous().get("/crystals?limit=200")
+    expect largest.int_at("items.size") == 200 and largest.text_at("items.199.part") == "C99"
+    rest = anonymous().get("/crystals?limit=200&from={largest.text_at("next")}")
+    expect parts_in(rest) == ["X25"] and rest.json_at("next") == "null"
+
+    for limit in [0, 201] {
+      refusal = anonymous().get("/crystals?limit={limit}")
+      expect refusal.status() == 400 and refusal.text_at("field") == "limit"
+    }
+
+    expect parts_in(anonymous().get("/crystals?limit=1&colour=red")) == ["C1"]
+  })
+}
+
 test "someone partway through a list gets each remaining part once, whichever is deleted" {
   with_parts(() => {
     list = each("/crystals", "/amplifiers")

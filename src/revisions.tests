@@ -4,7 +4,7 @@ import tasks
 import server/scenarios { anonymous, power_loss, start }
 import ./engineer { put_amplifier, put_crystal }
 import ./samples
-import ./scenes { with_server }
+import ./scenes { with_pair, with_server }
 
 with scenarios
 
@@ -72,5 +72,15 @@ test "a crystal with a bad value or part number is refused" {
     }
 
     expect put_crystal("ABM8-16.000MHZ_B2", samples.crystal()).status() == 201
+  })
+}
+
+test "a body with an unknown field, or of over 64 KiB, is refused" {
+  with_pair(() => {
+    good = json.encode(samples.amplifier())
+    extra = anonymous().put("/amplifiers/U1", good.replace(`}`, `,"colour":0}`))
+    expect extra.status() == 400 and extra.text_at("field") == "colour"
+    expect anonymous().put("/amplifiers/U1", good + " ".repeat(70_000)).status() == 413
+    expect anonymous().get("/amplifiers/U1").int_at("revision") == 1
   })
 }
