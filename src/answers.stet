@@ -232,8 +232,8 @@ fn pairs_in(state: State, crystals: [Text], amplifiers: [Text]) -> List<Pair> {
 }
 
 spec fn are_known(state: State, crystals: [Text], amplifiers: [Text]) -> Bool {
-  every part in crystals { state.crystals.has(part) }
-    and every part in amplifiers { state.amplifiers.has(part) }
+  every part in crystals { state.crystals.datasheets.has(part) }
+    and every part in amplifiers { state.amplifiers.datasheets.has(part) }
 }
 
 // There's a pair for each crystal with each amplifier, crystal by crystal, and it has the
@@ -246,19 +246,21 @@ spec fn are_stored(pairs: [Pair], state: State, crystals: [Text], amplifiers: [T
 
 spec fn is_stored(pair: Pair, state: State, crystal: Str, amplifier: Str) -> Bool {
   pair.crystal_part == crystal
-    and pair.crystal == state.crystals.get(crystal)
+    and pair.crystal == state.crystals.datasheets.get(crystal)
     and pair.amplifier_part == amplifier
-    and pair.amplifier == state.amplifiers.get(amplifier)
+    and pair.amplifier == state.amplifiers.datasheets.get(amplifier)
 }
 
 fn find_pair(state: State, crystal: Str, amplifier: Str) -> Pair {
-  claim succeeds == (state.crystals.has(crystal) and state.amplifiers.has(amplifier))
+  claim succeeds
+    == (state.crystals.datasheets.has(crystal) and state.amplifiers.datasheets.has(amplifier))
   claim if succeeds { is_stored(result, state, crystal, amplifier) }
 
   Pair {
     crystal_part: crystal,
-    crystal: state.crystals.get(crystal) else fail unknown_part(:crystal, crystal),
+    crystal: state.crystals.datasheets.get(crystal) else fail unknown_part(:crystal, crystal),
     amplifier_part: amplifier,
-    amplifier: state.amplifiers.get(amplifier) else fail unknown_part(:amplifier, amplifier),
+    amplifier: state.amplifiers.datasheets.get(amplifier)
+      else fail unknown_part(:amplifier, amplifier),
   }
 }

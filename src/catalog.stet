@@ -5,8 +5,8 @@ import server/http { Anyone, NoLimit, Request, Response }
 import server/rules
 import server/verbs { Verbs }
 import ./conditions
-import ./datasheets { Amplifier, Crystal, Kind, PartNumber }
-import ./state { Catalog, Deletions, database }
+import ./datasheets { Amplifier, Crystal, PartNumber, PartValues }
+import ./state { Catalog, database }
 
 pub fn add_routes(edit router: http.Router<()>) {
   router.write("PUT /crystals/:part", put_crystal)
@@ -35,16 +35,14 @@ fn put_crystal(
   part: PartNumber,
   values: Crystal,
 ) -> Response {
-  database.write(
-    request,
-    rules.no_caller(),
-    (state, _) => enter(request, edit state.crystals, state.deleted_crystals, part, values),
-  )
+  database.write(request, rules.no_caller(), (state, _) => {
+    enter(request, edit state.crystals, part, values)
+  })
 }
 
 fn delete_crystal(_: Anyone<NoLimit>, request: Request, part: PartNumber) -> Response {
   database.write(request, rules.no_caller(), (state, _) => {
-    delete(request, edit state.crystals, edit state.deleted_crystals, part)
+    delete(request, edit state.crystals, part)
   })
 }
 
@@ -53,7 +51,7 @@ fn show_crystal(_: Anyone, request: Request, part: PartNumber) -> Response {
 }
 
 fn list_crystals(_: Anyone, request: Request, paging: Paging) -> Listing<Crystal> {
-  database.read(request, state => list(:crystal, state.crystals, state.deleted_crystals, paging))
+  database.read(request, state => list(state.crystals, paging))
 }
 
 fn put_amplifier(
@@ -62,16 +60,14 @@ fn put_amplifier(
   part: PartNumber,
   values: Amplifier,
 ) -> Response {
-  database.write(
-    request,
-    rules.no_caller(),
-    (state, _) => enter(request, edit state.amplifiers, state.deleted_amplifiers, part, values),
-  )
+  database.write(request, rules.no_caller(), (state, _) => {
+    enter(request, edit state.amplifiers, part, values)
+  })
 }
 
 fn delete_amplifier(_: Anyone<NoLimit>, request: Request, part: PartNumber) -> Response {
   database.write(request, rules.no_caller(), (state, _) => {
-    delete(request, edit state.amplifiers, edit state.deleted_amplifiers, part)
+    delete(request, edit state.amplifiers, part)
   })
 }
 
@@ -80,75 +76,76 @@ fn show_amplifier(_: Anyone, request: Request, part: PartNumber) -> Response {
 }
 
 fn list_amplifiers(_: Anyone, request: Request, paging: Paging) -> Listing<Amplifier> {
-  database.read(
-    request,
-    state => list(:amplifier, state.amplifiers, state.deleted_amplifiers, paging),
-  )
+  database.read(request, state => list(state.amplifiers, paging))
 }
 
-fn enter<T: Json + Copy + Equal + Owned>(
+fn enter<T: PartValues>(
   request: Request,
   edit catalog: Catalog<T>,
-  deleted: Deletions,
   part: Str,
   values: T,
 ) -> Response {
   // It goes ahead just if the request's conditions hold for the datasheet that it replaces.
-  claim succeeds == (conditions.check(request, (old catalog).get(part)?.revision) returned _)
+  claim succeeds
+    == (conditions.check(request, (old catalog).datasheets.get(part)?.revision) returned _)
   claim if fails {
-    conditions.check failed _ and catalog.get(part) == (old catalog).get(part)
+    conditions.check failed _ and catalog.datasheets.get(part) == (old catalog).datasheets.get(part)
   }
 
   // The part's datasheet then has the values that were entered. No other part's is touched.
   claim if succeeds {
-    catalog.get(part) is some(stored) and stored.values == values
+    catalog.datasheets.get(part) is some(stored) and stored.values == values
   }
 
   claim every other: Text {
-    other == part or catalog.get(other) == (old catalog).get(other)
+    other == part or catalog.datasheets.get(other) == (old catalog).datasheets.get(other)
   }
 
-  current = catalog.get(part)
+  // Nor is the record of any deletion.
+  claim every deleted: Text {
+    catalog.deletions.get(deleted) == (old catalog).deletions.get(deleted)
+  }
+
+  current = catalog.datasheets.get(part)
   _ = conditions.check(request, current?.revision)
-  sheet = datasheets.revised(current, deleted.get(part), values)
-  if current != sheet { catalog.put(part, sheet) }
+  sheet = datasheets.revised(current, catalog.deletions.get(part), values)
+  if current != sheet { catalog.datasheets.put(part, sheet) }
   status: u16 = if current is none { 201 } else { 200 }
   http.json_of(status, Entry { part, revision: sheet.revision, values })
 }
 
-fn delete<T: Copy + Equal + Owned>(
-  request: Request,
-  edit catalog: Catalog<T>,
-  edit deleted: Deletions,
-  part: Str,
-) -> Response {
+fn delete<T: PartValues>(request: Request, edit catalog: Catalog<T>, part: Str) -> Response {
   // It goes ahead just if the part is there, and the request's conditions hold for its datasheet.
   claim succeeds
-    == ((old catalog).get(part) is some(was)
+    == ((old catalog).datasheets.get(part) is some(was)
       and conditions.check(request, some(was.revision)) returned _)
-  claim if fails { not (old catalog).has(part) or conditions.check failed _ }
+  claim if fails {
+    not (old catalog).datasheets.has(part) or conditions.check failed _
+  }
+
   claim if succeeds {
-    not catalog.has(part)
+    not catalog.datasheets.has(part)
   } else {
-    catalog.get(part) == (old catalog).get(part) and deleted.get(part) == (old deleted).get(part)
+    catalog.datasheets.get(part) == (old catalog).datasheets.get(part)
+      and catalog.deletions.get(part) == (old catalog).deletions.get(part)
   }
 
   // No other part is touched.
   claim every other: Text {
     other == part
-      or (catalog.get(other) == (old catalog).get(other)
-        and deleted.get(other) == (old deleted).get(other))
+      or (catalog.datasheets.get(other) == (old catalog).datasheets.get(other)
+        and catalog.deletions.get(other) == (old catalog).deletions.get(other))
   }
 
-  sheet = error.found(catalog.get(part))
+  sheet = error.found(catalog.datasheets.get(part))
   _ = conditions.check(request, sheet.revision)
-  catalog.remove(part)
-  deleted.put(part, sheet.revision)
+  catalog.datasheets.remove(part)
+  catalog.deletions.put(part, sheet.revision)
   http.empty(204)
 }
 
-fn show<T: Json + Copy + Owned>(request: Request, catalog: Catalog<T>, part: Str) -> Response {
-  sheet = error.found(catalog.get(part))
+fn show<T: PartValues>(request: Request, catalog: Catalog<T>, part: Str) -> Response {
+  sheet = error.found(catalog.datasheets.get(part))
   response = if conditions.check(request, sheet.revision) is :not_modified {
     http.empty(304)
   } else {
@@ -162,20 +159,15 @@ fn show<T: Json + Copy + Owned>(request: Request, catalog: Catalog<T>, part: Str
 }
 
 // The store's own cursors aren't used, since it takes a bad one for the first page's.
-fn list<T: Copy + Owned>(
-  kind: Kind,
-  catalog: Catalog<T>,
-  deleted: Deletions,
-  paging: Paging,
-) -> Listing<T> {
+fn list<T: PartValues>(catalog: Catalog<T>, paging: Paging) -> Listing<T> {
   // A page's `next` is this and its last part's number. No part number has a tilde.
-  prefix = "{kind.name}s~"
+  prefix = "{T.kind.plural}~"
   after = paging.from.strip_prefix(prefix)
-  if paging.from != "" and not (after is some(part) and could_end_page(catalog, deleted, part)) {
+  if paging.from != "" and not (after is some(part) and could_end_page(catalog, part)) {
     fail error.with_field(error.bad_request("it must be a next that this list gave"), "from")
   }
 
-  page = catalog.all().after(after).page("", paging.limit, (part, sheet) => {
+  page = catalog.datasheets.all().after(after).page("", paging.limit, (part, sheet) => {
     some(Entry { part, revision: sheet.revision, values: sheet.values })
   })
 
@@ -185,7 +177,9 @@ fn list<T: Copy + Owned>(
 
 // A page only has a `next` if its last part is followed by another. Either may have been deleted
 // since, but the record of that is kept for good.
-fn could_end_page<T: Copy + Owned>(catalog: Catalog<T>, deleted: Deletions, part: Str) -> Bool {
-  (catalog.has(part) or deleted.has(part))
-    and catalog.all().after(part).limit(1).count() + deleted.all().after(part).limit(1).count() > 0
+fn could_end_page<T: PartValues>(catalog: Catalog<T>, part: Str) -> Bool {
+  (catalog.datasheets.has(part) or catalog.deletions.has(part))
+    and catalog.datasheets.all().after(part).limit(1).count()
+        + catalog.deletions.all().after(part).limit(1).count()
+      > 0
 }

@@ -9,10 +9,10 @@ import server/verbs { Verbs }
 import ./answers { Answer, Pair }
 import ./boards { Board }
 import ./circuit
-import ./datasheets { PartNumber }
+import ./datasheets { PartNumber, PartValues }
 import ./pairs { never_stored }
 import ./queries { Criteria }
-import ./state { Catalog, Deletions, State, database }
+import ./state { Catalog, State, database }
 import ./sweeps { Sweep }
 import ./verdicts { RequiredMargin, Verdict }
 
@@ -28,8 +28,8 @@ const script: Literal = embed "compare.js"
 
 fn choose(_: Anyone, request: Request) -> Response {
   database.read(request, state => {
-    crystals = state.crystals.all().keys().map(option)
-    amplifiers = state.amplifiers.all().keys().map(option)
+    crystals = state.crystals.datasheets.all().keys().map(option)
+    amplifiers = state.amplifiers.datasheets.all().keys().map(option)
     document(
       "Choose parts to compare",
       """
@@ -105,12 +105,12 @@ fn watch(_: Anyone, edit out: http.Stream, request: Request, selection: Selectio
 data Mark { revision: Int?, deleted_at: Int? }
 
 fn Selection.marks(self, state: State) -> List<Mark> {
-  @crystal.map(part => mark(state.crystals, state.deleted_crystals, part))
-    + @amplifier.map(part => mark(state.amplifiers, state.deleted_amplifiers, part))
+  @crystal.map(part => mark(state.crystals, part))
+    + @amplifier.map(part => mark(state.amplifiers, part))
 }
 
-fn mark<T: Copy + Owned>(catalog: Catalog<T>, deleted: Deletions, part: Str) -> Mark {
-  Mark { revision: catalog.get(part)?.revision, deleted_at: deleted.get(part) }
+fn mark<T: PartValues>(catalog: Catalog<T>, part: Str) -> Mark {
+  Mark { revision: catalog.datasheets.get(part)?.revision, deleted_at: catalog.deletions.get(part) }
 }
 
 type Ohms = Decimal(3)

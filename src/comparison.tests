@@ -189,15 +189,15 @@ test "a comparison's marks never come back, as its parts are deleted and entered
   var seen = List<List<Mark>>()
   for revision in 1..=3 {
     if is_crystal {
-      state.crystals.put("X1", Datasheet { revision, values: samples.crystal() })
+      state.crystals.datasheets.put("X1", Datasheet { revision, values: samples.crystal() })
       seen.push(selection.marks(state))
-      state.crystals.remove("X1")
-      state.deleted_crystals.put("X1", revision)
+      state.crystals.datasheets.remove("X1")
+      state.crystals.deletions.put("X1", revision)
     } else {
-      state.amplifiers.put("U1", Datasheet { revision, values: samples.amplifier() })
+      state.amplifiers.datasheets.put("U1", Datasheet { revision, values: samples.amplifier() })
       seen.push(selection.marks(state))
-      state.amplifiers.remove("U1")
-      state.deleted_amplifiers.put("U1", revision)
+      state.amplifiers.datasheets.remove("U1")
+      state.amplifiers.deletions.put("U1", revision)
     }
 
     seen.push(selection.marks(state))

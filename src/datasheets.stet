@@ -2,7 +2,10 @@
 // ranges are far wider than any real part needs, and keep the results within an Int.
 import json { Json }
 
-pub type Kind = crystal | amplifier
+pub table Kind | plural: Str {
+  crystal      | "crystals"
+  amplifier    | "amplifiers"
+}
 
 // A part number goes into paths and file names as it is, so it has only characters that are safe
 // in both.
@@ -41,6 +44,11 @@ pub data Amplifier is Json {
   output_capacitance_ff: Femtofarads,
   swing_mv: Millivolts,  // peak to peak, at whichever pin swings more
 }
+
+// The values of one kind of part.
+pub trait PartValues: Json + Copy + Equal + Owned { const kind: Kind }
+pub Crystal is PartValues { kind = :crystal }
+pub Amplifier is PartValues { kind = :amplifier }
 
 pub type Revision = Int where it >= 1
 
