@@ -1,11 +1,12 @@
-// The routes for entering, reading and deleting datasheets.
+// The routes for entering, reading, listing and deleting datasheets.
 import error
 import json { Json }
 import server/http { Anyone, NoLimit, Request, Response }
 import server/rules
 import server/verbs { Verbs }
 import ./conditions
-import ./datasheets { Amplifier, Crystal, PartNumber, PartValues }
+import ./cursors
+import ./datasheets { Amplifier, Crystal, Datasheet, PartNumber, PartValues }
 import ./state { Catalog, database }
 
 pub fn add_routes(edit router: http.Router<()>) {
@@ -22,6 +23,10 @@ pub fn add_routes(edit router: http.Router<()>) {
 // A datasheet as a client sees it.
 data Entry<T> { part: Text, revision: Int, values: T }
 Entry<T: Json> is Json
+
+fn entry<T: PartValues>(part: Str, sheet: Datasheet<T>) -> Entry<T> {
+  Entry { part, revision: sheet.revision, values: sheet.values }
+}
 
 type PageSize = Int where 1 <= it <= 200
 data Paging is http.Query { from: Text = "", limit: PageSize = 50 }
@@ -111,7 +116,7 @@ fn enter<T: PartValues>(
   sheet = datasheets.revised(current, catalog.deletions.get(part), values)
   if current != sheet { catalog.datasheets.put(part, sheet) }
   status: u16 = if current is none { 201 } else { 200 }
-  http.json_of(status, Entry { part, revision: sheet.revision, values })
+  http.json_of(status, entry(part, sheet))
 }
 
 fn delete<T: PartValues>(request: Request, edit catalog: Catalog<T>, part: Str) -> Response {
@@ -149,7 +154,7 @@ fn show<T: PartValues>(request: Request, catalog: Catalog<T>, part: Str) -> Resp
   response = if conditions.check(request, sheet.revision) is :not_modified {
     http.empty(304)
   } else {
-    http.json_of(200, Entry { part, revision: sheet.revision, values: sheet.values })
+    http.json_of(200, entry(part, sheet))
   }
 
   // The server only adds its own cache-control to the 200, and a 304 has to have the same.
@@ -158,28 +163,9 @@ fn show<T: PartValues>(request: Request, catalog: Catalog<T>, part: Str) -> Resp
     .header("cache-control", "private")
 }
 
-// The store's own cursors aren't used, since it takes a bad one for the first page's.
 fn list<T: PartValues>(catalog: Catalog<T>, paging: Paging) -> Listing<T> {
-  // A page's `next` is this and its last part's number. No part number has a tilde.
-  prefix = "{T.kind.plural}~"
-  after = paging.from.strip_prefix(prefix)
-  if paging.from != "" and not (after is some(part) and could_end_page(catalog, part)) {
-    fail error.with_field(error.bad_request("it must be a next that this list gave"), "from")
-  }
-
-  page = catalog.datasheets.all().after(after).page("", paging.limit, (part, sheet) => {
-    some(Entry { part, revision: sheet.revision, values: sheet.values })
-  })
-
-  next = page.next.map(_ => "{prefix}{page.items[page.items.size - 1].part}")
+  remaining = catalog.datasheets.all().after(cursors.last_part_listed(catalog, paging.from))
+  page = remaining.page("", paging.limit, (part, sheet) => some(entry(part, sheet)))
+  next = page.next.map(_ => cursors.after(T.kind, page.items[page.items.size - 1].part))
   Listing { items: page.items, next }
-}
-
-// A page only has a `next` if its last part is followed by another. Either may have been deleted
-// since, but the record of that is kept for good.
-fn could_end_page<T: PartValues>(catalog: Catalog<T>, part: Str) -> Bool {
-  (catalog.datasheets.has(part) or catalog.deletions.has(part))
-    and catalog.datasheets.all().after(part).limit(1).count()
-        + catalog.deletions.all().after(part).limit(1).count()
-      > 0
 }
