@@ -1,3 +1,4 @@
+import ./datasheets { Datasheet }
 import ./samples
 
 port Bench {

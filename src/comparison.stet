@@ -6,10 +6,11 @@ import server/http { Anyone, Request, Response }
 import server/page
 import server/updates
 import server/verbs { Verbs }
-import ./answers { Answer, Pair }
+import ./answers { Answer }
 import ./boards { Board }
 import ./circuit
 import ./datasheets { PartNumber, PartValues }
+import ./lookup { Pair }
 import ./pairs { never_stored }
 import ./queries { Criteria }
 import ./state { Catalog, State, database }
@@ -96,7 +97,7 @@ fn compare(_: Anyone, request: Request, selection: Selection) -> Response {
 // Tells an open comparison when one of its datasheets is revised, deleted or entered again.
 fn watch(_: Anyone, edit out: http.Stream, request: Request, selection: Selection) {
   selection.check(request)
-  _ = answers.current_pairs(selection.crystal, selection.amplifier)  // refuses an unknown part
+  _ = lookup.current_pairs(selection.crystal, selection.amplifier)  // refuses an unknown part
   updates.notify_on_change(request, "", edit out, () => selection.marks(database.state()))
 }
 
