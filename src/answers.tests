@@ -1,3 +1,4 @@
+import ./boards
 import ./datasheets { Datasheet }
 import ./samples
 
@@ -24,7 +25,7 @@ BusyBench is Bench {
 
   fn sweep(edit self, pair: Pair) -> Answer {
     @sweeps += 1
-    swept(pair, boards.bare)
+    caches.swept(pair, boards.bare)
   }
 }
 
@@ -43,15 +44,4 @@ test "a sweep that a revision overtakes isn't served" {
 
 test "if every sweep is overtaken, the request is told to try again" {
   expect answers_despite(5) fails error.Error { status: 503, .. }
-}
-
-test "a kept answer doesn't read back beside other values for either part" {
-  kept = json.encode(answers_despite(0)[0])
-  expect json.try_decode<Answer>(kept) is not none
-
-  // The pair comes first in the JSON, so this leaves the sweep as it was.
-  (was, now) =
-    each((`"swing_mv":600`, `"swing_mv":700`), (`"max_drive_uw":100`, `"max_drive_uw":1`))
-  (before, after) = kept.cut_text(was)
-  expect json.try_decode<Answer>("{before}{now}{after else panic("the pair has it")}") is none
 }

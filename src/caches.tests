@@ -1,6 +1,7 @@
-// Which sweeps and searches are kept, and until when, on the running server.
+// Which sweeps and searches are kept, and until when.
 import tasks
 import server/scenarios { anonymous, checkpoint, day, wait }
+import ./datasheets { Datasheet }
 import ./engineer { delete_part, put_amplifier, put_crystal }
 import ./samples
 import ./scenes { Work, with_pair, with_parts, work_since }
@@ -98,4 +99,22 @@ test "a deletion leaves other pairs their sweeps and searches" {
     expect anonymous().get(path).body == before
     expect work_since(since) == Work {}
   })
+}
+
+test "a kept answer doesn't read back beside other values for either part" {
+  pair = Pair {
+    crystal_part: "X16",
+    crystal: Datasheet { revision: 1, values: samples.crystal() },
+    amplifier_part: "U1",
+    amplifier: Datasheet { revision: 1, values: samples.amplifier() },
+  }
+
+  kept = json.encode(swept(pair, boards.bare))
+  expect json.try_decode<Answer>(kept) is not none
+
+  // The pair comes first in the JSON, so this leaves the sweep as it was.
+  (was, now) =
+    each((`"swing_mv":600`, `"swing_mv":700`), (`"max_drive_uw":100`, `"max_drive_uw":1`))
+  (before, after) = kept.cut_text(was)
+  expect json.try_decode<Answer>("{before}{now}{after else panic("the pair has it")}") is none
 }

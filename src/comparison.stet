@@ -6,8 +6,9 @@ import server/http { Anyone, Request, Response }
 import server/page
 import server/updates
 import server/verbs { Verbs }
-import ./answers { Answer }
+import ./answers
 import ./boards { Board }
+import ./caches { Answer }
 import ./circuit
 import ./datasheets { PartNumber, PartValues }
 import ./lookup { Pair }

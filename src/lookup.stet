@@ -13,6 +13,12 @@ pub data Pair is Json {
   amplifier: Datasheet<Amplifier>,
 }
 
+Pair is Shown {
+  fn text(self) -> LogLine {
+    "crystal {@crystal_part} revision {@crystal.revision} with amplifier {@amplifier_part} revision {@amplifier.revision}"
+  }
+}
+
 pub fn current_pairs(crystals: [Text], amplifiers: [Text]) -> List<Pair> {
   // The pairs all come from one look at the store, and are refused only for an unknown part.
   claim Database.state.calls.size == 1

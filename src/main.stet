@@ -11,6 +11,7 @@ import server/config
 import server/http
 import server/saved_state
 import ./answers
+import ./caches
 import ./catalog
 import ./circuit
 import ./comparison
@@ -51,7 +52,7 @@ fn main() {
 
   // Check the settings first, since opening the data may upgrade it, and that can't be undone.
   http_config.validate(host)
-  with saved_state.Store = database.open(), settings.Given = settings.give(answers.new_caches()) {
+  with saved_state.Store = database.open(), settings.Given = settings.give(caches.new()) {
     // Up to four cores serve requests. They share what's provided above, and each has its own
     // copy of anything that's created inside this call.
     cores.each(config.core_count(port), _ => {

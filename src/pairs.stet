@@ -7,6 +7,7 @@ import server/sheets
 import server/verbs { Verbs }
 import ./answers
 import ./boards
+import ./caches
 import ./circuit
 import ./datasheets { PartNumber }
 import ./queries { Criteria }
@@ -58,7 +59,7 @@ fn show(
   // It shows the board that was swept, which is the one that was asked for.
   claim before http.json_of<Report>(_, sent) {
     last answers.for_pair(crystal, amplifier, criteria) returned current
-      and answers.is_as_asked(current.sweep.board, criteria)
+      and caches.is_as_asked(current.sweep.board, criteria)
       and sent.series_resistor_ohm == current.sweep.board.series_resistor_ohm
       and sent.stray_ff == current.sweep.board.stray_ff
   }
