@@ -12,8 +12,8 @@ import ./caches { Answer }
 import ./circuit
 import ./datasheets { PartNumber, PartValues }
 import ./lookup { Pair }
-import ./pairs { never_stored }
 import ./queries { Criteria }
+import ./responses { never_stored }
 import ./state { Catalog, State, database }
 import ./sweeps { Sweep }
 import ./verdicts { RequiredMargin, Verdict }
@@ -151,11 +151,12 @@ fn load(sweep: Sweep) -> Html {
 }
 
 fn sheet_link(pair: Pair, board: Board) -> Html {
-  if board == boards.bare {
-    "<a href=\"/pairs/{pair.crystal_part}/{pair.amplifier_part}/sweep.csv\">CSV</a>"
-  } else {
-    "<a href=\"/pairs/{pair.crystal_part}/{pair.amplifier_part}/sweep.csv?series_resistor_ohm={board.series_resistor_ohm}&amp;stray_ff={board.stray_ff}\">CSV</a>"
+  var address = "/pairs/{pair.crystal_part}/{pair.amplifier_part}/sweep.csv"
+  if board != boards.bare {
+    address += "?series_resistor_ohm={board.series_resistor_ohm}&stray_ff={board.stray_ff}"
   }
+
+  "<a href=\"{address}\">CSV</a>"
 }
 
 table outcome(meets_margin: Bool, within_drive: Bool) -> Html {

@@ -52,8 +52,9 @@ pub Amplifier is PartValues { kind = :amplifier }
 
 pub type Revision = Int where it >= 1
 
-// A part's current values, and how many sets of values it has had.
-pub data Datasheet<T> { revision: Int, values: T } where revision >= 1
+// A part's current values, and how many sets of values it has had. The field is saved as an Int,
+// and `stet check` would take its becoming a Revision for a change that loses old data.
+pub data Datasheet<T> { revision: Int, values: T } where Revision.of(revision) is not none
 pub Datasheet<T: Json> is Json
 
 // Returns the datasheet that follows `current` when an engineer enters `values`. Entering the same

@@ -11,6 +11,7 @@ import ./caches
 import ./circuit
 import ./datasheets { PartNumber }
 import ./queries { Criteria }
+import ./responses { never_stored }
 import ./verdicts { Verdict }
 
 pub fn add_routes(edit router: http.Router<()>) {
@@ -132,9 +133,4 @@ fn download(
 
   name = "{crystal}-r{pair.crystal.revision}_{amplifier}-r{pair.amplifier.revision}{suffix}.csv"
   never_stored(sheets.download(name, sheet))
-}
-
-// A copy that a browser or a proxy kept could outlast a revision.
-pub fn never_stored(take response: Response) -> Response {
-  response.header("cache-control", "no-store")
 }
