@@ -1,43 +1,22 @@
 // A simulated browser, whose tabs run src/compare.js against a simulated server and clock. As over
 // HTTP/1.1, its tabs share six connections, and any further call waits for one of those to close.
 import { readFileSync } from "node:fs";
-import { setImmediate as settle } from "node:timers/promises";
-import vm from "node:vm";
+import { CHANGED, Clock, Tab } from "./tab.mjs";
 
-const script = new vm.Script(`"use strict";${readFileSync(new URL("../src/compare.js", import.meta.url))}`);
+const script = readFileSync(new URL("../src/compare.js", import.meta.url), "utf8");
 const address = "http://service/compare?crystal=X1&amplifier=U1";
 
 const CONNECTIONS = 6;
 const LATENCY = 50;
 const HEARTBEAT = 15_000;
-const CHANGED = "event: changed\ndata: 1\n\n";
 const UNKNOWN = JSON.stringify({ error: "unknown_crystal", message: "there's no crystal X1", part: "X1" });
 
-class Clock {
-  now = 0;
-  timers = new Set();
-
-  after(delay, action) {
-    const timer = { at: this.now + delay, action };
-    this.timers.add(timer);
-    return timer;
-  }
-
-  async wait(delay) {
-    let isOver = false;
-    this.after(delay, () => (isOver = true));
-    await settle();
-    while (!isOver) {
-      const next = [...this.timers].reduce((first, timer) => (timer.at < first.at ? timer : first));
-      this.timers.delete(next);
-      this.now = next.at;
-      next.action();
-      await settle();
-    }
-  }
+// A page's only figure is the revision that it was made from.
+function pageOf(revision) {
+  return `<table><td>X1 rev ${revision}</td></table><p id="notice"></p>`;
 }
 
-// The server, and the way to it. A page's whole text is the revision that it was made from.
+// The server, and the way to it.
 class Service {
   revision = 1;
   isDeleted = false;
@@ -76,7 +55,7 @@ class Service {
     } else if (this.isDeleted) {
       this.finish(call, UNKNOWN, 404);
     } else {
-      const page = `${this.revision}`;
+      const page = pageOf(this.revision);
       this.linkFreeAt = Math.max(this.linkFreeAt, this.clock.now) + this.pageTime;
       this.clock.after(this.linkFreeAt - this.clock.now, () => this.finish(call, page));
     }
@@ -203,49 +182,6 @@ class Referee {
   }
 }
 
-class Tab {
-  notice = { textContent: "" };
-
-  constructor({ clock, service, brokenRules }, hidden) {
-    const referee = new Referee(service, brokenRules);
-    this.revision = service.revision;
-    this.document = Object.assign(new EventTarget(), {
-      hidden,
-      getElementById: () => this.notice,
-      querySelector: () => ({
-        replaceWith: (table) => referee.onFigures((this.revision = Number(table))),
-        replaceChildren: () => (this.revision = null),
-      }),
-    });
-
-    script.runInNewContext({
-      document: this.document,
-      location: new URL(address),
-      fetch: (url, options) => service.fetch(url, options, referee),
-      setTimeout: (action, delay) => clock.after(delay, action),
-      clearTimeout: (timer) => clock.timers.delete(timer),
-      AbortController,
-      TextDecoder,
-      DOMParser: class {
-        parseFromString(page) {
-          return { querySelector: () => page };
-        }
-      },
-    });
-  }
-
-  // What someone who looks at it reads.
-  get shown() {
-    return `${this.revision ? `rev ${this.revision}` : "no figures"}: ${this.notice.textContent}`;
-  }
-
-  setHidden(hidden) {
-    if (this.document.hidden === hidden) return;
-    this.document.hidden = hidden;
-    this.document.dispatchEvent(new Event("visibilitychange"));
-  }
-}
-
 export class Browser {
   clock = new Clock();
   tabs = [];
@@ -261,7 +197,16 @@ export class Browser {
 
   // The new tab has just loaded the latest revision, which may have been deleted since.
   open({ hidden = false } = {}) {
-    const tab = new Tab(this, hidden);
+    const referee = new Referee(this.service, this.brokenRules);
+    const tab = new Tab({
+      url: address,
+      html: pageOf(this.service.revision),
+      script,
+      clock: this.clock,
+      fetch: (url, options) => this.service.fetch(url, options, referee),
+      hidden,
+      onChange: () => tab.revision && referee.onFigures(tab.revision),
+    });
     this.tabs.push(tab);
     return tab;
   }

@@ -1,32 +1,12 @@
-// Runs the comparison page's script, as the built server sends it, on the server's own pages. The
-// browser is a stand-in, in which a test decides when each reply, event and timer arrives.
+// Tests the comparison page's script against the built server, on the server's own pages.
 import assert from "node:assert/strict";
-import { spawn } from "node:child_process";
-import { once } from "node:events";
 import { setImmediate as settle } from "node:timers/promises";
-import vm from "node:vm";
+import { get, open, put, remove, withServer } from "./built_server.mjs";
+import { runTests } from "./run_tests.mjs";
+import { CHANGED } from "./tab.mjs";
 
-const origin = process.env.URL;
 const query = "?crystal=X1&amplifier=U1&required_margin=10&stray_ff=3000&series_resistor_ohm=auto";
-const address = `${origin}/compare${query}`;
-const CHANGED = "event: changed\ndata: 1\n\n";
-
-async function get(url) {
-  const response = await fetch(url);
-  assert.equal(response.status, 200, String(url));
-  return response.text();
-}
-
-async function put(path, values) {
-  const headers = { "content-type": "application/json" };
-  const response = await fetch(origin + path, { method: "PUT", headers, body: JSON.stringify(values) });
-  assert.ok(response.ok, path);
-  return (await response.json()).revision;
-}
-
-async function remove(path) {
-  assert.equal((await fetch(origin + path, { method: "DELETE" })).status, 204, path);
-}
+const comparison = `/compare${query}`;
 
 const amplifier = {
   transconductance_na_per_v: 10_000_000,
@@ -49,152 +29,20 @@ async function reviseCrystal(part = "X1") {
   return `${part} rev ${revision}`;
 }
 
-// It has only what the script uses, so anything else throws.
-class Document extends EventTarget {
-  constructor(html) {
-    super();
-    this.html = html;
-    this.notice = { textContent: "" };
-  }
-
-  getElementById(id) {
-    return this.html.includes(`<p id="${id}"`) ? this.notice : null;
-  }
-
-  querySelector(tag) {
-    const [html] = this.html.match(new RegExp(`<${tag}>.*</${tag}>`, "s")) ?? [];
-    if (!html) return null;
-
-    // As in a browser, what isn't an element is put in as text.
-    const replaceWith = (other) => (this.html = this.html.replace(html, () => other?.html ?? `${other}`));
-    return { html, replaceWith, replaceChildren: () => replaceWith(`<${tag}></${tag}>`) };
-  }
+// Opens a comparison that has just loaded a new revision of X1, which is `first`.
+async function openLatest() {
+  const first = await reviseCrystal();
+  return { ...(await open(comparison)), first };
 }
 
-const openStreams = [];
+function expectFigures(tab, crystal, notice) {
+  assert.deepEqual(tab.html.match(/X1 rev \d+/g), [crystal]);
+  assert.match(tab.notice, notice);
+}
 
-class Tab {
-  requests = [];
-  streams = [];
-  timers = [];
-
-  static async open(url = address) {
-    const tab = new Tab();
-    tab.document = new Document(await get(url));
-    const [, source] = tab.document.html.match(/<script type="module" src="(.*?)">/);
-    vm.runInNewContext(`"use strict";${await get(origin + source)}`, {
-      document: tab.document,
-      location: new URL(url),
-      fetch: (...call) => tab.fetch(...call),
-      AbortController,
-      TextDecoder,
-      setTimeout(action, delay) {
-        tab.timers.push({ action, delay });
-        return tab.timers.at(-1);
-      },
-      clearTimeout: (timer) => (tab.timers = tab.timers.filter((other) => other !== timer)),
-      DOMParser: class {
-        parseFromString(html, type) {
-          assert.equal(type, "text/html");
-          return new Document(html);
-        }
-      },
-    });
-    return tab;
-  }
-
-  // A stream's reply begins when the test first gives it something, or refuses it.
-  fetch(url, { signal }) {
-    return new Promise((resolve, reject) => {
-      if (!url.startsWith("/compare/events")) return this.requests.push({ url, resolve, reject });
-      const stream = { url: new URL(url, address), resolve };
-      stream.response = new Response(new ReadableStream({ start: (body) => (stream.body = body) }));
-      this.streams.push(stream);
-      signal.addEventListener("abort", () => (this.streams = this.streams.filter((other) => other !== stream)));
-    });
-  }
-
-  get stream() {
-    assert.equal(this.streams.length, 1, "one stream is open");
-    return this.streams[0];
-  }
-
-  async receive(bytes) {
-    this.stream.resolve(this.stream.response);
-    this.stream.body.enqueue(bytes);
-    await settle();
-  }
-
-  hearOfChange() {
-    return this.receive(Buffer.from(CHANGED));
-  }
-
-  // Has the server answer the script's one new request now, and returns a function that delivers
-  // that reply. The headers arrive at once, since a body can be late by itself.
-  async answerLater() {
-    const { url, resolve } = this.takeRequest();
-    const response = await fetch(new URL(url, address));
-    const page = await response.text();
-    let deliver;
-    const text = () => new Promise((done) => (deliver = done));
-    resolve({ ok: response.ok, status: response.status, text });
-    await settle();
-    return () => (deliver(page), settle());
-  }
-
-  async answer() {
-    await (await this.answerLater())();
-  }
-
-  // Has the server refuse the script's new stream.
-  async refuseStream() {
-    const response = await fetch(this.stream.url);
-    assert.equal(response.status, 404);
-    this.stream.resolve(new Response(await response.text(), response));
-    await settle();
-  }
-
-  // Opens the script's stream on the server, and returns a function that passes on its next event,
-  // answers the refresh, and returns the text. It goes a byte at a time, since the network may split
-  // it anywhere.
-  async connect() {
-    const events = (await fetch(this.stream.url)).body.getReader();
-    openStreams.push(events);
-    return async () => {
-      let text = "";
-      while (!text.endsWith(CHANGED)) {
-        const { value, done } = await events.read();
-        assert.ok(!done, "the stream stays open");
-        for (const byte of value) await this.receive(Uint8Array.of(byte));
-        text += Buffer.from(value);
-      }
-      await this.answer();
-      return text;
-    };
-  }
-
-  takeRequest() {
-    assert.equal(this.requests.length, 1, "one request is waiting");
-    return this.requests.pop();
-  }
-
-  // These tests never wait out a silence, which open_tabs.mjs does.
-  runTimers() {
-    for (const { action, delay } of this.timers.splice(0).filter(({ delay }) => delay !== 45_000)) {
-      assert.equal(delay, 2_000);
-      action();
-    }
-  }
-
-  shows(crystal, notice) {
-    assert.deepEqual(this.document.html.match(/X1 rev \d+/g), [crystal]);
-    assert.match(this.document.notice.textContent, notice);
-  }
-
-  showsNoFigures(notice) {
-    assert.doesNotMatch(this.document.html, /<td/);
-    assert.equal(this.document.notice.textContent, notice);
-  }
+function expectNoFigures(tab, notice) {
+  assert.doesNotMatch(tab.html, /<td/);
+  assert.equal(tab.notice, notice);
 }
 
 const UP_TO_DATE = /^Up to date\.$/;
@@ -216,183 +64,177 @@ const refusals = {
   "a 404 that isn't about a part": failures["a 404 that isn't about a part"],
 };
 
-// Each begins with a tab that has just loaded the revision `first`.
 const tests = {
-  async "the server's own events bring each revision to the page"(tab, first) {
-    assert.equal(tab.stream.url.search, query);
-    const passOnEvent = await tab.connect();
+  async "the server's own events bring each revision to the page"() {
+    const { tab, link, first } = await openLatest();
+    assert.equal(link.stream.url.search, query);
+    const passOnEvent = await link.connect();
     assert.match(await passOnEvent(), /^heartbeat: 15000$/m, "the script counts on these pings");
-    tab.shows(first, UP_TO_DATE);
+    expectFigures(tab, first, UP_TO_DATE);
     for (let round = 0; round < 2; round++) {
       const revised = await reviseCrystal();
       await passOnEvent();
-      tab.shows(revised, UP_TO_DATE);
-      assert.equal(tab.document.html, await get(address));
-      assert.match(tab.document.html, /series_resistor_ohm=[1-9]\d*&amp;stray_ff=3000/, "it keeps both fields");
+      expectFigures(tab, revised, UP_TO_DATE);
+      assert.equal(tab.html, await get(comparison));
+      assert.match(tab.html, /series_resistor_ohm=[1-9]\d*&amp;stray_ff=3000/, "it keeps both fields");
     }
   },
 
   async "200 revisions to a page of 200 rows share the fetch that follows the one under way"() {
     const parts = Array.from({ length: 200 }, (_, i) => `C${i + 1}`);
     for (const part of parts) await reviseCrystal(part);
-    const tab = await Tab.open(`${origin}/compare?amplifier=U1&crystal=${parts.join("&crystal=")}`);
-    await tab.hearOfChange();
-    const deliverOlder = await tab.answerLater();
+    const { tab, link } = await open(`/compare?amplifier=U1&crystal=${parts.join("&crystal=")}`);
+    await link.announceChange();
+    const deliverOlder = await link.answerLater();
     for (const part of parts) {
       await reviseCrystal(part);
-      await tab.hearOfChange();
+      await link.announceChange();
     }
-    assert.deepEqual(tab.requests, []);
+    assert.deepEqual(link.requests, []);
 
     await deliverOlder();
-    await tab.answer();
-    assert.deepEqual(tab.document.html.match(/C\d+ rev \d+/g), parts.map((part) => `${part} rev 2`));
-    assert.match(tab.document.notice.textContent, UP_TO_DATE);
-    assert.deepEqual(tab.requests, []);
+    await link.answer();
+    assert.deepEqual(tab.html.match(/C\d+ rev \d+/g), parts.map((part) => `${part} rev 2`));
+    assert.match(tab.notice, UP_TO_DATE);
+    assert.deepEqual(link.requests, []);
   },
 
-  async "a reply that a revision overtook isn't shown, or called up to date"(tab, first) {
+  async "a reply that a revision overtook isn't shown, or called up to date"() {
+    const { tab, link, first } = await openLatest();
     await reviseCrystal();
-    await tab.hearOfChange();
-    const deliverOlder = await tab.answerLater();
+    await link.announceChange();
+    const deliverOlder = await link.answerLater();
     const revised = await reviseCrystal();
-    await tab.hearOfChange();
+    await link.announceChange();
     await deliverOlder();
-    tab.shows(first, UPDATING);
-    await tab.answer();
-    tab.shows(revised, UP_TO_DATE);
+    expectFigures(tab, first, UPDATING);
+    await link.answer();
+    expectFigures(tab, revised, UP_TO_DATE);
   },
 
-  async "a refresh that fails says so, and is tried until it works"(tab, first) {
+  async "a refresh that fails says so, and is tried until it works"() {
+    const { tab, link, first } = await openLatest();
     const revised = await reviseCrystal();
-    await tab.hearOfChange();
+    await link.announceChange();
     for (const fail of Object.values(failures)) {
-      fail(tab.takeRequest());
+      fail(link.takeRequest());
       await settle();
-      tab.shows(first, OUT_OF_DATE);
-      tab.runTimers();
+      expectFigures(tab, first, OUT_OF_DATE);
+      await link.waitForRetry();
     }
-    await tab.answer();
-    tab.shows(revised, UP_TO_DATE);
+    await link.answer();
+    expectFigures(tab, revised, UP_TO_DATE);
   },
 
-  async "a failure is forgotten once a later refresh has worked"(tab, first) {
-    await tab.hearOfChange();
-    failures["a 503"](tab.takeRequest());
+  async "a failure is forgotten once a later refresh has worked"() {
+    const { tab, link, first } = await openLatest();
+    await link.announceChange();
+    failures["a 503"](link.takeRequest());
     await settle();
-    await tab.hearOfChange();
-    const slow = tab.takeRequest();
-    await tab.hearOfChange();
+    await link.announceChange();
+    const slow = link.takeRequest();
+    await link.announceChange();
     failures["no connection"](slow);
     await settle();
-    await tab.answer();
+    await link.answer();
 
-    tab.runTimers();
-    tab.shows(first, UP_TO_DATE);
-    assert.deepEqual(tab.requests, []);
+    await link.waitForRetry();
+    expectFigures(tab, first, UP_TO_DATE);
+    assert.deepEqual(link.requests, []);
   },
 
-  async "a page whose stream is lost or refused says so, until it has caught up"(tab, first) {
-    await tab.hearOfChange();
-    const deliver = await tab.answerLater();
+  async "a page whose stream is lost or refused says so, until it has caught up"() {
+    const { tab, link, first } = await openLatest();
+    await link.announceChange();
+    const deliver = await link.answerLater();
     const revised = await reviseCrystal();
-    tab.stream.body.error(new TypeError("connection reset"));
+    link.stream.body.error(new TypeError("connection reset"));
     await settle();
     await deliver();
-    tab.shows(first, OUT_OF_DATE);
+    expectFigures(tab, first, OUT_OF_DATE);
 
     for (const refuse of Object.values(refusals)) {
-      tab.runTimers();
-      refuse(tab.stream);
+      await link.waitForRetry();
+      refuse(link.stream);
       await settle();
-      assert.deepEqual(tab.streams, []);
+      assert.deepEqual(link.streams, []);
     }
-    tab.runTimers();
-    tab.shows(first, OUT_OF_DATE);
+    await link.waitForRetry();
+    expectFigures(tab, first, OUT_OF_DATE);
 
-    await tab.hearOfChange();
-    await tab.answer();
-    tab.shows(revised, UP_TO_DATE);
+    await link.announceChange();
+    await link.answer();
+    expectFigures(tab, revised, UP_TO_DATE);
   },
 
-  async "a page says which part is gone until all of them are back, and another keeps its figures"(other, first) {
+  async "a page says which part is gone until all of them are back, and another keeps its figures"() {
+    const other = await openLatest();
     await reviseCrystal("W32");
     await put("/amplifiers/RTC", amplifier);
-    const url = `${origin}/compare?crystal=W32&amplifier=RTC&amplifier=U1`;
-    const tab = await Tab.open(url);
-    const passOnEvent = await tab.connect();
+    const path = "/compare?crystal=W32&amplifier=RTC&amplifier=U1";
+    const { tab, link } = await open(path);
+    const passOnEvent = await link.connect();
     await passOnEvent();
-    await (await other.connect())();
+    await (await other.link.connect())();
 
     await remove("/amplifiers/RTC");
     await passOnEvent();
-    tab.showsNoFigures("Amplifier RTC is gone.");
-    other.shows(first, UP_TO_DATE);
-    await other.hearOfChange();
-    await other.answer();
-    other.shows(first, UP_TO_DATE);
+    expectNoFigures(tab, "Amplifier RTC is gone.");
+    expectFigures(other.tab, other.first, UP_TO_DATE);
+    await other.link.announceChange();
+    await other.link.answer();
+    expectFigures(other.tab, other.first, UP_TO_DATE);
 
     await remove("/crystals/W32");
     await passOnEvent();
     await put("/amplifiers/RTC", amplifier);
     await passOnEvent();
-    tab.showsNoFigures("Crystal W32 is gone.");
+    expectNoFigures(tab, "Crystal W32 is gone.");
 
     await reviseCrystal("W32");
     await passOnEvent();
-    assert.equal(tab.document.html, await get(url));
-    assert.match(tab.document.notice.textContent, UP_TO_DATE);
+    assert.equal(tab.html, await get(path));
+    assert.match(tab.notice, UP_TO_DATE);
   },
 
-  async "a page that had no stream when its part was deleted says so, and keeps trying"(tab) {
+  async "a page that had no stream when its part was deleted says so, and keeps trying"() {
+    const { tab, link } = await openLatest();
     await remove("/crystals/X1");
     for (let round = 0; round < 2; round++) {
-      await tab.refuseStream();
-      tab.showsNoFigures("Crystal X1 is gone.");
-      tab.runTimers();
+      await link.refuseStream();
+      expectNoFigures(tab, "Crystal X1 is gone.");
+      await link.waitForRetry();
     }
 
     const entered = await reviseCrystal();
-    await (await tab.connect())();
-    tab.shows(entered, UP_TO_DATE);
+    await (await link.connect())();
+    expectFigures(tab, entered, UP_TO_DATE);
   },
 
-  async "a slow reply doesn't bring back a deleted part's figures, or take down its new ones"(tab, first) {
+  async "a slow reply doesn't bring back a deleted part's figures, or take down its new ones"() {
+    const { tab, link, first } = await openLatest();
     await reviseCrystal();
-    await tab.hearOfChange();
-    const deliverFigures = await tab.answerLater();
+    await link.announceChange();
+    const deliverFigures = await link.answerLater();
     await remove("/crystals/X1");
-    await tab.hearOfChange();
+    await link.announceChange();
     await deliverFigures();
-    tab.shows(first, UPDATING);
-    await tab.answer();
-    tab.showsNoFigures("Crystal X1 is gone.");
+    expectFigures(tab, first, UPDATING);
+    await link.answer();
+    expectNoFigures(tab, "Crystal X1 is gone.");
 
-    await tab.hearOfChange();
-    const deliverRefusal = await tab.answerLater();
+    await link.announceChange();
+    const deliverRefusal = await link.answerLater();
     const entered = await reviseCrystal();
-    await tab.hearOfChange();
+    await link.announceChange();
     await deliverRefusal();
-    tab.showsNoFigures("Crystal X1 is gone. Updating…");
-    await tab.answer();
-    tab.shows(entered, UP_TO_DATE);
+    expectNoFigures(tab, "Crystal X1 is gone. Updating…");
+    await link.answer();
+    expectFigures(tab, entered, UP_TO_DATE);
   },
 };
 
-const server = spawn(process.env.PROGRAM, { stdio: ["ignore", "pipe", "ignore"], timeout: 60_000 });
-const exited = once(server, "exit");
-try {
-  const [greeting] = await once(server.stdout, "data");
-  assert.match(String(greeting), /^ready/);
+await withServer(async () => {
   await put("/amplifiers/U1", amplifier);
-
-  for (const [name, test] of Object.entries(tests)) {
-    console.log(name);
-    const first = await reviseCrystal();
-    await test(await Tab.open(), first);
-    for (const events of openStreams.splice(0)) await events.cancel();
-  }
-} finally {
-  server.kill();
-  await exited;
-}
+  await runTests(tests);
+});

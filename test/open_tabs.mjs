@@ -1,6 +1,7 @@
-// What an engineer sees in comparisons that stay open in one browser.
+// What an engineer sees in comparisons that stay open in one browser, against a simulated server.
 import assert from "node:assert/strict";
 import { Browser } from "./browser.mjs";
+import { runTests } from "./run_tests.mjs";
 
 // The sixth connection is left for refreshes and links.
 const MAX_IN_VIEW = 5;
@@ -198,11 +199,4 @@ const tests = {
   },
 };
 
-let failed = 0;
-for (const [name, test] of Object.entries(tests)) {
-  await test().then(
-    () => console.log(`passed: ${name}`),
-    (error) => (failed++, console.log(`FAILED: ${name}\n${error.stack}`)),
-  );
-}
-process.exitCode = failed ? 1 : 0;
+await runTests(tests);
