@@ -1,19 +1,30 @@
 // Keeps an open comparison up to date. The server sends `changed` on connecting, and again whenever
 // one of the page's datasheets is revised, deleted or entered again.
-const notice = document.getElementById("notice");
 
 // A connection can die without an error. The server pings a quiet stream every 15 s, and gives a
 // request 30 s, so one that's silent for this long is taken to be dead.
 const patience = 45_000;
 
-// While the figures are down, this says which part is gone.
-let gone = "";
+// The wait after a refresh has failed or a stream has ended, before the next.
+const retryDelay = 2_000;
+
+const kinds = { unknown_crystal: "Crystal", unknown_amplifier: "Amplifier" };
+const notice = document.getElementById("notice");
+
+let gone = "";  // While the figures are down, this says which part is gone.
+
+let stream;  // the AbortController of the latest event stream
+let silenceTimer;  // gives up on that stream
+let reconnectTimer;  // opens the next one
+
+let fetching;  // the page's one fetch of itself, while that's under way
+let retryTimer;  // repeats a refresh that failed
+
+// What the page shows.
 
 function say(status) {
   notice.textContent = `${gone} ${status}`.trim();
 }
-
-const kinds = { unknown_crystal: "Crystal", unknown_amplifier: "Amplifier" };
 
 // Takes the body of a 404, to a refresh or to a stream.
 function takeDown({ error, part }) {
@@ -33,38 +44,47 @@ function show(response, text) {
   say("Up to date.");
 }
 
-// The controller of the page's one fetch of itself, and the timer that repeats one that failed.
-let fetching, retry;
+// Fetching the page again.
 
-// Whether a change was heard of during that fetch. Its reply may then be from before the change, so
-// it's dropped, and one more fetch serves for all such changes. To abort it would save nothing,
-// since a burst of changes would still start a fetch each.
-let isOvertaken = false;
+// If a fetch is under way, its reply may be from before the change. So that's dropped, and one more
+// fetch serves for all such changes. To abort it would save nothing, since a burst of changes would
+// still start a fetch each.
+function onChange() {
+  say("Updating…");
+  if (fetching) fetching.isOvertaken = true;
+  else refresh();
+}
 
 async function refresh() {
-  isOvertaken = Boolean(fetching);
-  if (isOvertaken) return;
-  clearTimeout(retry);
-  fetching = new AbortController();
-  const deadline = setTimeout(() => fetching.abort(), patience);
-  const listening = stream.signal;
+  clearTimeout(retryTimer);
+  const attempt = { controller: new AbortController(), isOvertaken: false };
+  fetching = attempt;
+  const deadline = setTimeout(() => attempt.controller.abort(), patience);
+  const listening = stream.signal;  // Once this stream ends, a change could go unheard.
   try {
-    const response = await fetch(location.href, { signal: fetching.signal });
+    const response = await fetch(location.href, { signal: attempt.controller.signal });
     const text = await response.text();
-    if (!isOvertaken && !listening.aborted) show(response, text);
+    if (!attempt.isOvertaken && !listening.aborted) show(response, text);
   } catch {
     if (!listening.aborted) {
       say("Couldn't update, so these results may be out of date.");
-      retry = setTimeout(refresh, 2000);
+      retryTimer = setTimeout(refresh, retryDelay);
     }
   }
   clearTimeout(deadline);
   fetching = undefined;
-  if (isOvertaken) refresh();
+  if (attempt.isOvertaken) refresh();
 }
 
-// The open stream's controller, and the timer that gives up on it or opens the next.
-let stream, timer;
+// The next stream begins with a refresh, which mustn't wait for one whose connection has died.
+function stopRefreshing() {
+  clearTimeout(retryTimer);
+  if (!fetching) return;
+  fetching.isOvertaken = false;  // so that no other fetch follows it
+  fetching.controller.abort();
+}
+
+// Listening for changes.
 
 // A browser's tabs share six HTTP/1.1 connections to a server, and a stream keeps one. So only a
 // page that's in view has a stream, or six open tabs would leave no connection for a refresh.
@@ -93,31 +113,25 @@ async function readEvents(signal) {
     expectMore();
     const lines = (unfinished + new TextDecoder().decode(piece.value)).split("\n");
     unfinished = lines.pop();
-    if (lines.includes("event: changed")) {
-      say("Updating…");
-      refresh();
-    }
+    if (lines.includes("event: changed")) onChange();
   }
 }
 
 function expectMore() {
-  clearTimeout(timer);
-  timer = setTimeout(reconnect, patience);
+  clearTimeout(silenceTimer);
+  silenceTimer = setTimeout(reconnect, patience);
 }
 
 function reconnect() {
   hangUp();
-  timer = setTimeout(listen, 2000);
+  reconnectTimer = setTimeout(listen, retryDelay);
 }
 
 function hangUp() {
   stream?.abort();
-  clearTimeout(timer);
-
-  // The next stream begins with a refresh, which mustn't wait for one whose connection has died.
-  fetching?.abort();
-  clearTimeout(retry);
-  isOvertaken = false;
+  clearTimeout(silenceTimer);
+  clearTimeout(reconnectTimer);
+  stopRefreshing();
   say("Not connected, so these results may be out of date.");
 }
 
