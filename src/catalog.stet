@@ -24,7 +24,7 @@ pub fn add_routes(edit router: http.Router<()>) {
 data Entry<T> { part: Text, revision: Int, values: T }
 Entry<T: Json> is Json
 
-fn entry<T: PartValues>(part: Str, sheet: Datasheet<T>) -> Entry<T> {
+fn entry<T: PartValues>(take part: Text, sheet: Datasheet<T>) -> Entry<T> {
   Entry { part, revision: sheet.revision, values: sheet.values }
 }
 
